@@ -1,0 +1,17 @@
+# Notes
+
+## Open questions about the spec
+- **Is "the last reading" each vCPU's own, or the whole host's?** It's taken to be each vCPU's own. Two processors that read one good clock can reach the library in either order, so a shared last reading would refuse honest calls, and would need a lock that a noisy guest could hog.
+- **What should a reading far in the future do?** It looks just like a long idle gap, so it's accepted and fills the bucket. If it was a glitch, the true readings after it are earlier, and are refused until the hypervisor makes that vCPU a new bucket. The same goes for a clock that wraps or is reset.
+
+## Rules that must always hold
+1. A vCPU's credit never exceeds its cap, however long it sat idle.
+2. Refilling an idle gap in one step gives the same credit as refilling one tick at a time.
+3. A clock reading earlier than the last one is refused as it arrives, and changes nothing.
+4. Deciding a hypercall never allocates or frees memory, and never crashes or hangs the hypervisor.
+5. A noisy guest is never served more than its cap plus what its rate has earned.
+6. A guest that keeps to its rate is never throttled, unless its cap is 0.
+
+## Other rules
+- A reading equal to the last one is accepted, and earns nothing.
+- A throttled hypercall costs no credit, but its reading counts as the last one.

@@ -1,0 +1,1 @@
+// Rations a hypervisor's hypercalls, with a token bucket for each vCPU.
