@@ -1,1 +1,110 @@
-// Rations a hypervisor's hypercalls, with a token bucket for each vCPU.
+// Rations a hypervisor's hypercalls, with a token bucket for each vCPU. The hypervisor keeps the
+// buckets and reads the clock, and calls `decide` before it serves each hypercall.
+
+import ./refill { Credit }
+
+// A panic would take the hypervisor down, so bad input is always answered with a value.
+must not panic
+
+// What an operator sets for one vCPU.
+pub data Limits {
+  // How fast credit comes back. At 0, it never does.
+  calls_per_second: u32,
+  // The cap on credit, which is the most calls that can be served at once. At 0, none is.
+  burst: u32,
+}
+
+pub type Verdict =
+  // Serve the hypercall. It has been paid for.
+  | serve
+  // The vCPU hasn't the credit for a whole call. Nothing was charged.
+  | throttle
+  // The reading was earlier than this bucket's last one. Nothing has changed.
+  | clock_went_backwards
+
+// One vCPU's allowance. It owns no memory, so it can live in the hypervisor's own vCPU struct.
+// Only one thread may use a bucket at a time, but buckets share nothing with each other.
+pub type Bucket {
+  pub readonly limits: Limits,
+  pub readonly ticks_per_second: u64,
+  pub readonly last_reading: u64,
+  // A call costs `ticks_per_second` of this, and a tick earns `calls_per_second`. So the rate is
+  // exact on any clock, with no division, and no fraction of a call is rounded away.
+  pub readonly credit: Credit,
+}
+  claim @ticks_per_second > 0
+  // **Cap.** Credit never exceeds the configured burst.
+  claim @credit <= @limits.burst * @ticks_per_second
+  // **Clock.** No call takes a bucket back in time, or changes what a tick is worth.
+  claim every method {
+    @last_reading >= old @last_reading and @ticks_per_second == old @ticks_per_second
+  }
+
+// Returns a full bucket as of the reading `now`, or none if `ticks_per_second`, which is the host
+// clock's frequency, is 0.
+export fn Bucket.new(limits: Limits, ticks_per_second: u64, now: u64) -> Bucket? {
+  claim never allocates
+  claim (result is none) == (ticks_per_second == 0)
+
+  claim if result is some(bucket) {
+    bucket.limits == limits
+      and bucket.ticks_per_second == ticks_per_second
+      and bucket.last_reading == now
+      and bucket.available_calls() == limits.burst
+  }
+
+  if ticks_per_second == 0 { return none }
+  Bucket { limits, ticks_per_second, last_reading: now, credit: cap(limits, ticks_per_second) }
+}
+
+// Decides a hypercall that arrives at the clock reading `now`, and charges for it if it's served.
+export fn Bucket.decide(edit self, now: u64) -> Verdict {
+  claim never allocates
+  claim never frees
+  claim terminates
+  claim @limits == old @limits
+
+  // **Clock.** An earlier reading is refused and changes nothing, and no other is refused.
+  claim (result is :clock_went_backwards) == (now < old @last_reading)
+  claim if now < old @last_reading { identical(self, old self) } else { @last_reading == now }
+
+  // **Refill.** A call is served exactly when ticking up to now would have left enough to pay.
+  claim if now >= old @last_reading {
+    (result is :serve) == ((old self).ticked_credit(now) >= @ticks_per_second)
+      and @credit
+        == (old self).ticked_credit(now) - if result is :serve { @ticks_per_second } else { 0 }
+  }
+
+  if now < @last_reading { return :clock_went_backwards }
+  @advance_to(now)
+  if @credit < @ticks_per_second { return :throttle }
+  @credit -= @ticks_per_second
+  :serve
+}
+
+// Returns how many whole calls the bucket could pay for, as of its last reading.
+export fn Bucket.available_calls(self) -> u32 {
+  claim never allocates
+  claim result == @credit / @ticks_per_second
+  claim result <= @limits.burst
+
+  u32(@credit / @ticks_per_second)
+}
+
+fn Bucket.advance_to(edit self, now: u64) {
+  proved require now >= @last_reading
+
+  full = cap(@limits, @ticks_per_second)
+  @credit = refill.in_one_step(@credit, @limits.calls_per_second, full, now - @last_reading)
+  @last_reading = now
+}
+
+fn cap(limits: Limits, ticks_per_second: u64) -> Credit { i128(limits.burst) * ticks_per_second }
+
+// The credit that the bucket would have at `now`, if it were refilled one tick at a time.
+spec fn Bucket.ticked_credit(self, now: u64) -> Int {
+  require now >= @last_reading
+
+  full = @limits.burst * @ticks_per_second
+  refill.tick_by_tick(@credit, @limits.calls_per_second, full, now - @last_reading)
+}

@@ -1,0 +1,71 @@
+// A full bucket at reading 100, on a clock that ticks ten times a second.
+fn bucket_of(calls_per_second: u32, burst: u32) -> Bucket {
+  Bucket.new(Limits { calls_per_second, burst }, 10, 100) else panic("the clock ticks")
+}
+
+// Makes calls at one reading until one isn't served, and returns how many were.
+fn Bucket.drain(edit self, now: u64) -> Int {
+  var served = 0
+  while @decide(now) is :serve { served += 1 }
+  served
+}
+
+test "a new bucket serves its burst, and then throttles" {
+  var bucket = bucket_of(1, 3)
+  expect bucket.available_calls() == 3
+  expect bucket.drain(100) == 3
+  expect bucket.decide(100) == :throttle and bucket.available_calls() == 0
+}
+
+test "a clock with no frequency is refused" {
+  expect Bucket.new(Limits { calls_per_second: 1, burst: 1 }, 0, 0) is none
+}
+
+test "fractions of a call add up, even across throttled calls" {
+  var bucket = bucket_of(3, 5), served_at = List<u64>()
+  _ = bucket.drain(100)
+  for now in u64(101)..=120 {
+    if bucket.decide(now) is :serve { served_at.push(now) }
+  }
+
+  expect served_at == [104, 107, 110, 114, 117, 120]
+}
+
+test "unused credit carries over, but only up to the cap" {
+  var bucket = bucket_of(10, 5)
+  expect bucket.decide(100) == :serve and bucket.decide(100) == :serve
+  expect bucket.drain(101) == 4
+  expect bucket.drain(u64.max_value()) == 5
+}
+
+test "an earlier reading is refused, and changes nothing" {
+  var bucket = bucket_of(1, 2)
+  expect bucket.decide(99) == :clock_went_backwards
+  expect bucket.decide(105) == :serve
+
+  before = bucket
+  expect bucket.decide(104) == :clock_went_backwards and bucket == before
+  expect bucket.decide(105) == :serve
+}
+
+test "a throttled call's reading counts as the last one" {
+  var bucket = bucket_of(1, 1)
+  expect bucket.decide(100) == :serve and bucket.decide(105) == :throttle
+  expect bucket.decide(104) == :clock_went_backwards
+}
+
+test "a rate of 0 never refills, and a burst of 0 never serves" {
+  var one_off = bucket_of(0, 2), blocked = bucket_of(1000, 0)
+  expect one_off.drain(100) == 2 and one_off.drain(u64.max_value()) == 0
+  expect blocked.drain(100) == 0 and blocked.drain(u64.max_value()) == 0
+}
+
+test "the largest limits, frequency and gap don't overflow" {
+  most = u32.max_value()
+  limits = Limits { calls_per_second: most, burst: most }
+  var bucket = Bucket.new(limits, u64.max_value(), 0) else panic("the clock ticks")
+  expect bucket.decide(0) == :serve and bucket.decide(0) == :serve
+  expect bucket.available_calls() == most - 2
+  expect bucket.decide(u64.max_value()) == :serve
+  expect bucket.available_calls() == most - 1
+}
