@@ -15,3 +15,4 @@
 ## Other rules
 - A reading equal to the last one is accepted, and earns nothing.
 - A throttled hypercall costs no credit, but its reading counts as the last one.
+- Changing the limits counts as a reading too, so it's refused if its reading is earlier than the last one.

@@ -22,6 +22,11 @@ pub type Verdict =
   // The reading was earlier than this bucket's last one. Nothing has changed.
   | clock_went_backwards
 
+pub type LimitsChange =
+  | applied
+  // The reading was earlier than this bucket's last one. The old limits still hold.
+  | clock_went_backwards
+
 // One vCPU's allowance. It owns no memory, so it can live in the hypervisor's own vCPU struct.
 // Only one thread may use a bucket at a time, but buckets share nothing with each other.
 pub type Bucket {
@@ -80,6 +85,28 @@ export fn Bucket.decide(edit self, now: u64) -> Verdict {
   if @credit < @ticks_per_second { return :throttle }
   @credit -= @ticks_per_second
   :serve
+}
+
+// Changes the limits from the reading `now` on. The time before that is credited under the old
+// ones, and any credit over the new cap is dropped.
+export fn Bucket.set_limits(edit self, limits: Limits, now: u64) -> LimitsChange {
+  claim never allocates
+
+  // **Clock.** An earlier reading is refused and changes nothing, and no other is refused.
+  claim (result is :clock_went_backwards) == (now < old @last_reading)
+  claim if now < old @last_reading { identical(self, old self) } else { @last_reading == now }
+
+  // New limits never hand out credit, and only take what's over their cap.
+  claim if now >= old @last_reading {
+    @limits == limits
+      and @credit == min((old self).ticked_credit(now), limits.burst * @ticks_per_second)
+  }
+
+  if now < @last_reading { return :clock_went_backwards }
+  @advance_to(now)
+  @credit = min(@credit, cap(limits, @ticks_per_second))
+  @limits = limits
+  :applied
 }
 
 // Returns how many whole calls the bucket could pay for, as of its last reading.

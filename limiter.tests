@@ -69,3 +69,99 @@ test "the largest limits, frequency and gap don't overflow" {
   expect bucket.decide(u64.max_value()) == :serve
   expect bucket.available_calls() == most - 1
 }
+
+test "lowering the cap drops the credit over it at once" {
+  var bucket = bucket_of(1, 9)
+  expect bucket.set_limits(Limits { calls_per_second: 1, burst: 2 }, 100) == :applied
+  expect bucket.drain(100) == 2
+}
+
+test "a raised cap has to be earned, however long the vCPU was idle before" {
+  var bucket = bucket_of(10, 2)
+  expect bucket.set_limits(Limits { calls_per_second: 10, burst: 50 }, 9000) == :applied
+  expect bucket.drain(9000) == 2 and bucket.drain(9999) == 50
+}
+
+test "a new rate only counts from when it was set" {
+  var bucket = bucket_of(1, 50)
+  _ = bucket.drain(100)
+  expect bucket.set_limits(Limits { calls_per_second: 10, burst: 50 }, 120) == :applied
+  expect bucket.drain(123) == 2 + 3
+}
+
+test "limits that come with an earlier reading are refused" {
+  var bucket = bucket_of(1, 9)
+  before = bucket
+  expect bucket.set_limits(Limits { calls_per_second: 5, burst: 2 }, 99) == :clock_went_backwards
+  expect bucket == before
+}
+
+// The numbers are small, so that buckets often run dry and fill up.
+type Few = u8 where it <= 6
+type Gap = Int where -3 <= it <= 12
+type Step = call(Gap) | configure(Gap, Few, Few)
+
+// A bucket as the spec words it. It lives through every tick, and keeps whole calls apart from its
+// progress toward the next one.
+type Model { rate: Int, burst: Int, frequency: Int, clock: Int, calls: Int, progress: Int = 0 }
+
+fn Model.spill(edit self) {
+  if @calls >= @burst { (@calls, @progress) = (@burst, 0) }
+}
+
+fn Model.tick(edit self) {
+  @clock += 1
+  @progress += @rate
+  while @progress >= @frequency { (@calls, @progress) = (@calls + 1, @progress - @frequency) }
+  @spill()
+}
+
+fn Model.call(edit self, now: Int) -> Verdict {
+  if now < @clock { return :clock_went_backwards }
+  while @clock < now { @tick() }
+  if @calls == 0 { return :throttle }
+  @calls -= 1
+  :serve
+}
+
+fn Model.configure(edit self, now: Int, rate: Int, burst: Int) -> LimitsChange {
+  if now < @clock { return :clock_went_backwards }
+  while @clock < now { @tick() }
+  (@rate, @burst) = (rate, burst)
+  @spill()
+  :applied
+}
+
+test "a bucket agrees with a model that ticks" (
+  first_rate: Few,
+  first_burst: Few,
+  slowness: Few,
+  steps: List<Step>,
+) {
+  frequency = 1 + 4 * slowness
+  limits = Limits { calls_per_second: first_rate, burst: first_burst }
+  var bucket = Bucket.new(limits, frequency, 100) else panic("the clock ticks")
+  var model = Model {
+    rate: first_rate,
+    burst: first_burst,
+    frequency,
+    clock: 100,
+    calls: first_burst,
+  }
+
+  for step in steps {
+    match step {
+      :call(gap) => {
+        now = model.clock + gap
+        expect bucket.decide(u64(now)) == model.call(now)
+      }
+      :configure(gap, rate, burst) => {
+        now = model.clock + gap
+        change = bucket.set_limits(Limits { calls_per_second: rate, burst }, u64(now))
+        expect change == model.configure(now, rate, burst)
+      }
+    }
+
+    expect bucket.available_calls() == model.calls
+  }
+}
