@@ -10,7 +10,7 @@
 3. A clock reading earlier than the last one is refused as it arrives, and changes nothing.
 4. Deciding a hypercall never allocates or frees memory, and never crashes or hangs the hypervisor.
 5. A noisy guest is never served more than its cap plus what its rate has earned.
-6. A guest that keeps to its rate is never throttled, unless its cap is 0.
+6. A guest that keeps to its rate, by leaving 1/rate seconds between calls, is never throttled unless its cap is 0.
 
 ## Other rules
 - A reading equal to the last one is accepted, and earns nothing.
