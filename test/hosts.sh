@@ -10,9 +10,17 @@ cc -O2 -ffreestanding -fno-stack-protector -c "$out/limiter_rt.c" -o "$out/limit
 
 compile() {
   cc -O2 -Wall -Wextra -Werror -iquote "$out" "hosts/c/$1.c" \
-    "$out/limiter_rt.o" "$out/liblimiter.a" -o "$out/$1"
+    "$out/limiter_rt.o" "$out/liblimiter.a" -pthread -o "$out/$1"
 }
 
 compile demo
 "$out/demo" >"$out/demo.txt"
 diff -u test/demo.expected "$out/demo.txt"
+
+compile tests
+"$out/tests"
+
+# The library needs no symbol from outside itself, so its machine code can't reach an allocator.
+ld -r "$out/limiter_rt.o" --whole-archive "$out/liblimiter.a" -o "$out/whole.o"
+nm -u "$out/whole.o" >"$out/undefined.txt"
+diff -u /dev/null "$out/undefined.txt"
