@@ -1,3 +1,64 @@
 # Per-vCPU hypercall limiter
 
-A library that a hypervisor written in C calls before it serves each hypercall, so that one noisy guest can't starve the rest.
+A library that a hypervisor written in C calls before it serves each hypercall, so that one noisy guest can't starve the rest. Each vCPU has a token bucket that refills at its rate, up to its burst cap. A decision takes a few nanoseconds, however long the vCPU was idle, and the library needs no heap and no C library.
+
+## Build it, and run the demo
+The demo, hosts/c/demo.c, simulates a busy guest and a quiet one.
+
+```sh
+stet release limiter.stet --lib c --freestanding -o dist/c
+cc -O2 -iquote dist/c hosts/c/demo.c dist/c/limiter_rt.c dist/c/liblimiter.a -o dist/demo
+dist/demo
+```
+
+It begins:
+
+```text
+First second, at 1000 calls a second with a burst of 200
+  busy   served 1199  throttled 98801  refused 0  credit   0
+  quiet  served   50  throttled     0  refused 0  credit 199
+```
+
+In a hypervisor, compile limiter_rt.c with `-ffreestanding`. If you build for x86-64 without SSE, add `'-D__builtin_ia32_stmxcsr()=0'` wherever the header is included. The header names that builtin, though this library never uses it.
+
+## Use it
+```c
+#include "limiter.h"
+
+struct vcpu { limiter_Bucket bucket; };
+
+bool start_vcpu(struct vcpu *vcpu, uint64_t ticks_per_second, uint64_t now) {
+  limiter_Limits limits = {.calls_per_second = 1000, .burst = 200};
+  limiter_BucketOrNone made = limiter_Bucket_new(&limits, ticks_per_second, now);
+  if (made.is_some) vcpu->bucket = made.value;
+  return made.is_some;
+}
+
+bool may_serve(struct vcpu *vcpu, uint64_t now) {
+  return limiter_Bucket_decide(&vcpu->bucket, now) == limiter_Verdict_serve;
+}
+```
+
+| `limiter_Bucket_…` | What it does |
+|-|-|
+| `new(&limits, ticks_per_second, now)` | Makes a full bucket. It's none only if `ticks_per_second` is 0. |
+| `decide(&bucket, now)` | Returns `serve`, which costs one call's credit, `throttle` or `clock_went_backwards`. |
+| `set_limits(&bucket, &limits, now)` | Returns `applied` or `clock_went_backwards`. Time up to `now` earns at the old limits. Credit over a lowered cap is dropped, and a raised cap has to be earned. |
+| `available_calls(&bucket)` | Returns the whole calls in credit, as of the last reading. |
+
+- Rates and bursts are any 32-bit number, and readings and frequencies any 64-bit one. A rate of 0 never refills, and a burst of 0 serves nothing.
+- No more than a burst is served on one tick, so on a coarse clock, set the burst to at least what a tick earns.
+- Use a bucket only after `new` has made it, and from one thread at a time. If an operator's thread calls `set_limits`, lock that vCPU's bucket, and read the clock inside the lock. Different vCPUs need no lock between them.
+- A vCPU's readings have to come from one clock that doesn't wrap, even if it moves between processors. If the clock is reset, make a new bucket.
+
+## What's proved
+These hold for all limits, frequencies and readings:
+- A vCPU's credit never exceeds its cap, however long it sat idle and however its limits change.
+- Refilling in one step gives the same credit as refilling one tick at a time, and a hypercall is served exactly when that credit pays for it.
+- A reading is refused exactly when it's earlier than that vCPU's last one, and then nothing changes.
+- Deciding a hypercall never allocates or frees memory, never panics, and always returns.
+- Over any stretch of time in which its limits aren't changed, a vCPU is served no more than its burst plus what its rate earns in that time.
+- If its burst isn't 0, a hypercall that comes at least 1/rate seconds after the vCPU's last reading is served.
+
+## What's only tested
+The proofs are about the Stet source. The generated C interface and the demo are only tested, by test/hosts.sh. It also checks that vCPUs on separate threads each get exactly their share, and that the built library needs no outside symbol. Nothing checks that the hypervisor passes true readings, or obeys the verdict.
