@@ -29,15 +29,16 @@ pub type LimitsChange =
 
 // One vCPU's allowance. It owns no memory, so it can live in the hypervisor's own vCPU struct.
 // Only one thread may use a bucket at a time, but buckets share nothing with each other.
+// A bucket of all zero bytes, as in a cleared struct, serves nothing until `new` replaces it.
 pub type Bucket {
   pub readonly limits: Limits,
+  // This is only 0 in a cleared bucket, which `new` didn't make.
   pub readonly ticks_per_second: u64,
   pub readonly last_reading: u64,
   // A call costs `ticks_per_second` of this, and a tick earns `calls_per_second`. So the rate is
   // exact on any clock, with no division, and no fraction of a call is rounded away.
   pub readonly credit: Credit,
 }
-  claim @ticks_per_second > 0
   // **Cap.** Credit never exceeds the configured burst.
   claim @credit <= @limits.burst * @ticks_per_second
   // **Clock.** No call takes a bucket back in time, or changes what a tick is worth.
@@ -75,14 +76,19 @@ export fn Bucket.decide(edit self, now: u64) -> Verdict {
 
   // **Refill.** A call is served exactly when ticking up to now would have left enough to pay.
   claim if now >= old @last_reading {
-    (result is :serve) == ((old self).ticked_credit(now) >= @ticks_per_second)
+    (result is :serve) == (0 < @ticks_per_second <= (old self).ticked_credit(now))
       and @credit
         == (old self).ticked_credit(now) - if result is :serve { @ticks_per_second } else { 0 }
   }
 
+  // **Blocked.** Nothing is served on a burst of 0, or from a cleared bucket.
+  claim if @limits.burst == 0 or @ticks_per_second == 0 { result is not :serve }
+
   if now < @last_reading { return :clock_went_backwards }
   @advance_to(now)
-  if @credit < @ticks_per_second { return :throttle }
+
+  // A cleared bucket has no credit, but its calls would cost none.
+  if @credit < @ticks_per_second or @ticks_per_second == 0 { return :throttle }
   @credit -= @ticks_per_second
   :serve
 }
@@ -112,9 +118,10 @@ export fn Bucket.set_limits(edit self, limits: Limits, now: u64) -> LimitsChange
 // Returns how many whole calls the bucket could pay for, as of its last reading.
 export fn Bucket.available_calls(self) -> u32 {
   claim never allocates
-  claim result == @credit / @ticks_per_second
+  claim result == if @ticks_per_second == 0 { 0 } else { @credit / @ticks_per_second }
   claim result <= @limits.burst
 
+  if @ticks_per_second == 0 { return 0 }
   u32(@credit / @ticks_per_second)
 }
 

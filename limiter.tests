@@ -21,6 +21,14 @@ test "a clock with no frequency is refused" {
   expect Bucket.new(Limits { calls_per_second: 1, burst: 1 }, 0, 0) is none
 }
 
+test "a cleared bucket serves nothing, even once it's given limits" {
+  limits = Limits { calls_per_second: 0, burst: 0 }
+  var bucket = Bucket { limits, ticks_per_second: 0, last_reading: 0, credit: 0 }
+  expect bucket.decide(0) == :throttle and bucket.available_calls() == 0
+  expect bucket.set_limits(Limits { calls_per_second: 5, burst: 5 }, 10) == :applied
+  expect bucket.decide(9000) == :throttle and bucket.available_calls() == 0
+}
+
 test "fractions of a call add up, even across throttled calls" {
   var bucket = bucket_of(3, 5), served_at = List<u64>()
   _ = bucket.drain(100)

@@ -6,6 +6,7 @@ import ./limiter { Bucket }
 // **Noisy guest.** Whatever it did before, and however it times its calls from `start` to `end`,
 // it's served no more than its burst plus what its rate earns in that time.
 pub fn count_served(edit bucket: Bucket, start: u64, end: u64, readings: [u64]) -> Size {
+  require bucket.ticks_per_second > 0
   require start <= end, every now in readings { start <= now <= end }
 
   spec limits = old bucket.limits
@@ -31,7 +32,7 @@ pub fn count_served(edit bucket: Bucket, start: u64, end: u64, readings: [u64]) 
 // **Quiet guest.** Even if its bucket was empty, a call is served if it comes at least
 // 1 / `calls_per_second` seconds after the last reading.
 pub fn is_served_after_pause(edit bucket: Bucket, now: u64) -> Bool {
-  require bucket.limits.burst > 0
+  require bucket.ticks_per_second > 0, bucket.limits.burst > 0
   require (now - bucket.last_reading) * bucket.limits.calls_per_second >= bucket.ticks_per_second
   claim result
 

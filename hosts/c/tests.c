@@ -28,6 +28,20 @@ static void bad_input_is_answered_and_changes_nothing(void) {
   assert(limiter_Bucket_decide(&bucket, 7) == limiter_Verdict_serve);
 }
 
+// This is what a freshly cleared vCPU struct holds.
+static void a_bucket_of_zero_bytes_serves_nothing(void) {
+  limiter_Bucket bucket;
+  memset(&bucket, 0, sizeof bucket);
+  assert(limiter_Bucket_decide(&bucket, 0) == limiter_Verdict_throttle);
+  assert(limiter_Bucket_available_calls(&bucket) == 0);
+  assert(limiter_Bucket_decide(&bucket, SECOND) == limiter_Verdict_throttle);
+
+  limiter_Limits generous = {.calls_per_second = UINT32_MAX, .burst = UINT32_MAX};
+  assert(limiter_Bucket_set_limits(&bucket, &generous, SECOND) == limiter_LimitsChange_applied);
+  assert(limiter_Bucket_decide(&bucket, UINT64_MAX) == limiter_Verdict_throttle);
+  assert(limiter_Bucket_available_calls(&bucket) == 0);
+}
+
 static void the_largest_numbers_stay_under_the_cap(void) {
   limiter_Limits limits = {.calls_per_second = UINT32_MAX, .burst = UINT32_MAX};
   uint64_t frequencies[] = {1, SECOND, INT64_MAX, UINT64_MAX};
@@ -76,6 +90,7 @@ static void vcpus_on_their_own_threads_each_get_exactly_their_share(void) {
 
 int main(void) {
   bad_input_is_answered_and_changes_nothing();
+  a_bucket_of_zero_bytes_serves_nothing();
   the_largest_numbers_stay_under_the_cap();
   vcpus_on_their_own_threads_each_get_exactly_their_share();
 }
