@@ -41,10 +41,9 @@ pub type Bucket {
 }
   // **Cap.** Credit never exceeds the configured burst.
   claim @credit <= @limits.burst * @ticks_per_second
-  // **Clock.** No call takes a bucket back in time, or changes what a tick is worth.
-  claim every method {
-    @last_reading >= old @last_reading and @ticks_per_second == old @ticks_per_second
-  }
+
+// Each method that edits a bucket repeats one Clock claim, since the C header would list a
+// `claim every method` as not proved. test/release.sh checks that no export leaves it out.
 
 // Returns a full bucket as of the reading `now`, or none if `ticks_per_second`, which is the host
 // clock's frequency, is 0.
@@ -69,6 +68,9 @@ export fn Bucket.decide(edit self, now: u64) -> Verdict {
   claim never frees
   claim terminates
   claim @limits == old @limits
+
+  // **Clock.** It never takes the bucket back in time, or changes what a tick is worth.
+  claim @last_reading >= old @last_reading and @ticks_per_second == old @ticks_per_second
 
   // **Clock.** An earlier reading is refused and changes nothing, and no other is refused.
   claim (result is :clock_went_backwards) == (now < old @last_reading)
@@ -97,6 +99,9 @@ export fn Bucket.decide(edit self, now: u64) -> Verdict {
 // ones, and any credit over the new cap is dropped.
 export fn Bucket.set_limits(edit self, limits: Limits, now: u64) -> LimitsChange {
   claim never allocates
+
+  // **Clock.** It never takes the bucket back in time, or changes what a tick is worth.
+  claim @last_reading >= old @last_reading and @ticks_per_second == old @ticks_per_second
 
   // **Clock.** An earlier reading is refused and changes nothing, and no other is refused.
   claim (result is :clock_went_backwards) == (now < old @last_reading)
@@ -127,6 +132,7 @@ export fn Bucket.available_calls(self) -> u32 {
 
 fn Bucket.advance_to(edit self, now: u64) {
   proved require now >= @last_reading
+  claim @last_reading >= old @last_reading and @ticks_per_second == old @ticks_per_second
 
   full = cap(@limits, @ticks_per_second)
   @credit = refill.in_one_step(@credit, @limits.calls_per_second, full, now - @last_reading)
