@@ -62,4 +62,4 @@ These hold for all limits, frequencies and readings:
 - If its burst isn't 0, a hypercall that comes at least 1/rate seconds after the vCPU's last reading is served.
 
 ## What's only tested
-The proofs are about the Stet source. The generated C interface and the demo are only tested, by test/hosts.sh. It also checks that vCPUs on separate threads each get exactly their share, and that the built library needs no outside symbol. Nothing checks that the hypervisor passes true readings, or obeys the verdict.
+The proofs are about the Stet source. The generated C interface and the demo are only tested, by test/hosts.sh. It also checks that vCPUs on separate threads each get exactly their share, and that the built library needs no outside symbol. test/release.sh runs this page's commands and its C example, on x86-64 also without SSE. Nothing checks that the hypervisor passes true readings, or obeys the verdict.

@@ -1,13 +1,45 @@
 #!/bin/sh
-# Checks the release that a hypervisor's authors get. It runs in the package's folder.
+# Follows README.md as a hypervisor's authors would, and checks the release that they get. It runs in
+# the package's folder.
 set -eu
 
 work=$(mktemp -d)
 trap 'rm -rf "$work"' EXIT
-cp ./*.stet ./*.tests "$work"
+cp -R ./*.stet ./*.tests README.md hosts test "$work"
 cd "$work"
 
-stet release limiter.stet --lib c --freestanding -o dist/c
+# Prints README.md's code in the language $1.
+readme_block() { sed -n '/^```'"$1"'$/,/^```$/p' README.md | grep -v '^```'; }
+
+# Its commands make a release, and run a demo that begins as it says.
+readme_block sh >build.sh
+sh -eu build.sh
+dist/demo | diff -u test/demo.expected -
+readme_block text >beginning.txt
+head -n "$(wc -l <beginning.txt)" test/demo.expected | diff -u beginning.txt -
+
+# Builds its C example with the given flags, and runs it.
+run_example() {
+  for source in hosts/c/readme_test.c dist/c/limiter_rt.c; do
+    cc -O2 -Wall -Wextra -Werror -ffreestanding "$@" -iquote . -iquote dist/c -c "$source"
+  done
+  cc readme_test.o limiter_rt.o dist/c/liblimiter.a -o readme_test
+  ./readme_test
+}
+
+readme_block c >example.c
+run_example
+
+if [ "$(uname -m)" = x86_64 ]; then
+  workaround=$(sed -n "s/.*\`'\(-D[^']*\)'\`.*/\1/p" README.md)
+  run_example -mgeneral-regs-only "$workaround"
+  run_example -mno-sse -mno-mmx "$workaround"
+
+  # Those flags don't reach the archive, which mustn't touch a guest's vector or x87 registers either.
+  objdump -d dist/c/liblimiter.a >archive.txt
+  grep -q Bucket_decide archive.txt
+  if grep -E '%([xyz]?mm[0-9]|st)' archive.txt; then exit 1; fi
+fi
 
 # The header is what they read, so it mustn't list any claim as unproved.
 if grep -A3 'not proved:' dist/c/limiter.h; then exit 1; fi
