@@ -9,7 +9,7 @@
 2. Refilling an idle gap in one step gives the same credit as refilling one tick at a time.
 3. A clock reading earlier than the last one is refused as it arrives, and changes nothing.
 4. Deciding a hypercall never allocates or frees memory, and never crashes or hangs the hypervisor.
-5. A noisy guest is never served more than its cap plus what its rate has earned.
+5. A noisy guest is never served more than its cap plus what its rate has earned. That holds across changes of limits: the cap is the one that it started with, and each rate earns while it's in force.
 6. A guest that keeps to its rate, by leaving 1/rate seconds between calls, is never throttled unless its cap is 0.
 
 ## Other rules

@@ -58,7 +58,7 @@ These hold for all limits, frequencies and readings:
 - Refilling in one step gives the same credit as refilling one tick at a time, and a hypercall is served exactly when that credit pays for it.
 - A reading is refused exactly when it's earlier than that vCPU's last one, and then nothing changes.
 - Deciding a hypercall never allocates or frees memory, never panics, and always returns.
-- Over any stretch of time in which its limits aren't changed, a vCPU is served no more than its burst plus what its rate earns in that time.
+- Over any stretch of time, a vCPU is served no more than the burst that it had at the start, plus what each rate earned while it was in force. So changing the limits never hands out a call.
 - If its burst isn't 0, a hypercall that comes at least 1/rate seconds after the vCPU's last reading is served.
 
 ## What's only tested

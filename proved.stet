@@ -1,7 +1,7 @@
 // What neither guest should ever suffer or get away with, stated in calls and ticks and not in the
 // bucket's own arithmetic. These functions call the real `decide`, and are only here to be proved.
 
-import ./limiter { Bucket }
+import ./limiter { Bucket, Limits }
 
 // **Noisy guest.** Whatever it did before, and however it times its calls from `start` to `end`,
 // it's served no more than its burst plus what its rate earns in that time.
@@ -37,4 +37,108 @@ pub fn is_served_after_pause(edit bucket: Bucket, now: u64) -> Bool {
   claim result
 
   bucket.decide(now) is :serve
+}
+
+// ---- While an operator changes the limits ----
+
+// Something that reaches a vCPU's bucket, with its clock reading.
+pub type Event = call(u64) | change(Limits, u64)
+
+fn Event.reading(self) -> u64 {
+  match self {
+    :call(now) => now
+    :change(_, now) => now
+  }
+}
+
+// Where some events lead, worked out with no bucket. `earned` adds up each rate times the ticks for
+// which it was in force, so dividing it by the clock's frequency gives calls.
+spec data History { now: Int, rate: Int, earned: Int }
+
+spec fn history(start: Int, rate: Int, events: [Event]) -> History {
+  event = events.last() else return History { now: start, rate, earned: 0 }
+  before = history(start, rate, events[..events.size - 1])
+  if event.reading() < before.now { return before }
+
+  History {
+    now: event.reading(),
+    rate: if event is :change(limits, _) { limits.calls_per_second } else { before.rate },
+    earned: before.earned + before.rate * (event.reading() - before.now),
+  }
+}
+
+// **Noisy guest.** From `start` on, it's served no more than the burst that it had then, plus what
+// each rate earned while it was in force. So no change of limits, or run of them, hands out a call.
+pub fn count_served_across_changes(edit bucket: Bucket, start: u64, events: [Event]) -> Size {
+  require bucket.ticks_per_second > 0, every event in events { event.reading() >= start }
+
+  spec limits = old bucket.limits
+  spec frequency = old bucket.ticks_per_second
+  spec from = max(start, old bucket.last_reading)
+
+  claim result <= limits.burst + history(from, limits.calls_per_second, events).earned / frequency
+
+  var served: Size = 0
+  for at, event in events {
+    invariant bucket.ticks_per_second == frequency
+    invariant {
+      so_far = history(from, limits.calls_per_second, events[..at])
+      so_far.now == max(start, bucket.last_reading)
+        and so_far.rate == bucket.limits.calls_per_second
+        and so_far.earned >= 0
+        and served * frequency + bucket.credit <= limits.burst * frequency + so_far.earned
+        and (bucket.last_reading >= start or (served == 0 and bucket.limits == limits))
+    }
+
+    match event {
+      :call(now) => if bucket.decide(now) is :serve { served += 1 }
+      :change(new_limits, now) => _ = bucket.set_limits(new_limits, now)
+    }
+  }
+
+  served
+}
+
+// The same in plain numbers, which would catch a slip in `history`. If no rate is above `fastest`,
+// the changes get a guest no more than that rate would have.
+pub fn count_served_up_to_rate(
+  edit bucket: Bucket,
+  start: u64,
+  end: u64,
+  fastest: u32,
+  events: [Event],
+) -> Size {
+  require bucket.ticks_per_second > 0, bucket.limits.calls_per_second <= fastest
+  require start <= end, every event in events { start <= event.reading() <= end }
+  require every event in events { event.sets_no_rate_above(fastest) }
+
+  claim result <= old bucket.limits.burst + fastest * (end - start) / old bucket.ticks_per_second
+
+  proof earns_at_most(
+    max(start, bucket.last_reading),
+    end,
+    bucket.limits.calls_per_second,
+    fastest,
+    events,
+  )
+
+  count_served_across_changes(edit bucket, start, events)
+}
+
+fn Event.sets_no_rate_above(self, fastest: u32) -> Bool {
+  if self is :change(limits, _) { limits.calls_per_second <= fastest } else { true }
+}
+
+proof fn earns_at_most(start: Int, end: Int, rate: u32, fastest: u32, events: [Event]) {
+  require rate <= fastest
+  require every event in events { event.reading() <= end and event.sets_no_rate_above(fastest) }
+
+  spec run = history(start, rate, events)
+
+  claim run.rate <= fastest and start <= run.now <= max(start, end)
+  claim run.earned <= fastest * (run.now - start)
+
+  if events.size > 0 {
+    earns_at_most(start, end, rate, fastest, events[..events.size - 1])
+  }
 }
