@@ -60,6 +60,7 @@ These hold for all limits, frequencies and readings:
 - Deciding a hypercall never allocates or frees memory, never panics, and always returns.
 - Over any stretch of time, a vCPU is served no more than the burst that it had at the start, plus what each rate earned while it was in force. So changing the limits never hands out a call.
 - If its burst isn't 0, a hypercall that comes at least 1/rate seconds after the vCPU's last reading is served.
+- Changing the limits doesn't restart that pause. A call is served if the rates in force since the guest's last call have earned it, as they have after 1/rate seconds at the lowest of them. A guest's first call needs no pause. Both hold only if the burst wasn't 0 at any time in between.
 
 ## What's only tested
 The proofs are about the Stet source. The generated C interface and the demo are only tested, by test/hosts.sh. It also checks that vCPUs on separate threads each get exactly their share, and that the built library needs no outside symbol. test/release.sh runs this page's commands and its C example, on x86-64 also without SSE. Nothing checks that the hypervisor passes true readings, or obeys the verdict.

@@ -97,6 +97,13 @@ test "a new rate only counts from when it was set" {
   expect bucket.drain(123) == 2 + 3
 }
 
+test "a guest's pause starts again when a cap of 0 is lifted" {
+  var bucket = bucket_of(1, 5)
+  expect bucket.set_limits(Limits { calls_per_second: 1, burst: 0 }, 200) == :applied
+  expect bucket.set_limits(Limits { calls_per_second: 1, burst: 5 }, 300) == :applied
+  expect bucket.decide(309) == :throttle and bucket.decide(310) == :serve
+}
+
 test "limits that come with an earlier reading are refused" {
   var bucket = bucket_of(1, 9)
   before = bucket

@@ -142,3 +142,102 @@ proof fn earns_at_most(start: Int, end: Int, rate: u32, fastest: u32, events: [E
     earns_at_most(start, end, rate, fastest, events[..events.size - 1])
   }
 }
+
+// **Quiet guest.** The pause counts from the guest's last call, even if that emptied the bucket,
+// and however often the limits change in it. The next call is served if the rates in force have
+// earned it, and the burst was never 0.
+pub fn is_served_across_changes(
+  edit bucket: Bucket,
+  last_call: u64,
+  changes: [Event],
+  now: u64,
+) -> Bool {
+  require bucket.ticks_per_second > 0, bucket.limits.burst > 0
+  require bucket.last_reading <= last_call <= now
+  require every event in changes { event.is_change_with_burst() and event.reading() <= now }
+
+  spec frequency = old bucket.ticks_per_second
+  spec rate = old bucket.limits.calls_per_second
+  spec pause = history(last_call, rate, changes)
+
+  claim if pause.earned + pause.rate * (now - pause.now) >= frequency { result }
+
+  _ = bucket.decide(last_call)
+  for at, event in changes {
+    invariant bucket.ticks_per_second == frequency and bucket.limits.burst > 0
+    invariant {
+      so_far = history(last_call, rate, changes[..at])
+      so_far.now == bucket.last_reading
+        and so_far.now <= now
+        and so_far.rate == bucket.limits.calls_per_second
+        and bucket.credit >= min(so_far.earned, frequency)
+    }
+
+    if event is :change(limits, reading) { _ = bucket.set_limits(limits, reading) }
+  }
+
+  bucket.decide(now) is :serve
+}
+
+// The same in plain numbers. If no rate is below `slowest`, a pause of 1 / `slowest` seconds is
+// enough.
+pub fn is_served_down_to_rate(
+  edit bucket: Bucket,
+  last_call: u64,
+  slowest: u32,
+  changes: [Event],
+  now: u64,
+) -> Bool {
+  require bucket.ticks_per_second > 0, bucket.limits.burst > 0
+  require bucket.last_reading <= last_call <= now
+  require every event in changes { event.is_change_with_burst() and event.reading() <= now }
+  require bucket.limits.calls_per_second >= slowest
+  require every event in changes { event.sets_no_rate_below(slowest) }
+
+  claim if (now - last_call) * slowest >= old bucket.ticks_per_second { result }
+
+  proof earns_at_least(last_call, now, bucket.limits.calls_per_second, slowest, changes)
+  is_served_across_changes(edit bucket, last_call, changes, now)
+}
+
+// A guest's first call needs no pause, however the limits have changed since `new`.
+pub fn is_first_call_served(
+  limits: Limits,
+  ticks_per_second: u64,
+  start: u64,
+  changes: [Event],
+  now: u64,
+) -> Bool {
+  require ticks_per_second > 0, limits.burst > 0, start <= now
+  require every event in changes { event.is_change_with_burst() and event.reading() <= now }
+  claim result
+
+  var bucket = Bucket.new(limits, ticks_per_second, start) else return false
+  for event in changes {
+    invariant bucket.credit >= bucket.ticks_per_second > 0 and bucket.last_reading <= now
+
+    if event is :change(new_limits, reading) { _ = bucket.set_limits(new_limits, reading) }
+  }
+
+  bucket.decide(now) is :serve
+}
+
+fn Event.is_change_with_burst(self) -> Bool { self is :change(limits, _) and limits.burst > 0 }
+
+fn Event.sets_no_rate_below(self, slowest: u32) -> Bool {
+  if self is :change(limits, _) { limits.calls_per_second >= slowest } else { true }
+}
+
+proof fn earns_at_least(start: Int, end: Int, rate: u32, slowest: u32, events: [Event]) {
+  require rate >= slowest, start <= end
+  require every event in events { event.reading() <= end and event.sets_no_rate_below(slowest) }
+
+  spec run = history(start, rate, events)
+
+  claim run.rate >= slowest and run.now <= end
+  claim run.earned >= slowest * (run.now - start)
+
+  if events.size > 0 {
+    earns_at_least(start, end, rate, slowest, events[..events.size - 1])
+  }
+}

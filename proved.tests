@@ -27,3 +27,17 @@ test "switching the cap off and on earns a guest nothing" {
 
   expect count_served_up_to_rate(edit bucket, 100, 109, 1, events) == 3
 }
+
+test "changes of limits don't restart a quiet guest's pause" {
+  var bucket = bucket_of(1, 1)
+  changes: List<Event> = [:change(limits_of(1, 7), 104), :change(limits_of(1, 1), 109)]
+  expect is_served_down_to_rate(edit bucket, 100, 1, changes, 110)
+  expect is_first_call_served(limits_of(1, 1), 10, 100, changes, 109)
+}
+
+test "a pause in which the rate is raised is as long as the two rates need" {
+  changes: List<Event> = [:change(limits_of(5, 1), 101)]
+  var hasty = bucket_of(1, 1), patient = bucket_of(1, 1)
+  expect not is_served_across_changes(edit hasty, 100, changes, 102)
+  expect is_served_across_changes(edit patient, 100, changes, 103)
+}
