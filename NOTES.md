@@ -12,6 +12,7 @@
 4. Deciding a hypercall never allocates or frees memory, and never crashes or hangs the hypervisor.
 5. A noisy guest is never served more than its cap plus what its rate has earned. That holds across changes of limits: the cap is the one that it started with, and each rate earns while it's in force.
 6. A guest that keeps to its rate, by leaving 1/rate seconds between calls, is never throttled unless its cap is 0. A change of limits doesn't restart the pause: each rate counts while it's in force, and only time up to the end of a cap of 0 is lost.
+7. A busy guest gets its whole rate, if its cap leaves room for what's earned between its calls (README.md says how much).
 
 ## Other rules
 - A reading equal to the last one is accepted, and earns nothing.

@@ -47,7 +47,7 @@ bool may_serve(struct vcpu *vcpu, uint64_t now) {
 | `available_calls(&bucket)` | Returns the whole calls in credit, as of the last reading. |
 
 - Rates and bursts are any 32-bit number, and readings and frequencies any 64-bit one. A rate of 0 never refills, and a burst of 0 serves nothing.
-- No more than a burst is served on one tick, so on a coarse clock, set the burst to at least what a tick earns.
+- Credit over the cap is dropped, even a fraction of a call. So for a busy guest to get its whole rate, set the burst to at least 2, and on a coarse clock to at least 1 more than a tick earns. With a burst of 1, a guest that calls slightly faster than its rate gets about half of it.
 - Only `new` makes a bucket that serves calls. One of all zero bytes, as in a cleared vCPU struct, serves nothing and has 0 calls available, even after `set_limits`. Never pass any other bytes, such as uninitialized memory or a bucket that a guest could write to. Nothing checks them, so they may serve without limit or stop the hypervisor.
 - Use a bucket from one thread at a time. If an operator's thread calls `set_limits`, lock that vCPU's bucket, and read the clock inside the lock. Different vCPUs need no lock between them.
 - A vCPU's readings have to come from one clock that doesn't wrap, even if it moves between processors. If the clock is reset, make a new bucket.
@@ -59,6 +59,9 @@ These hold for all limits, frequencies and readings:
 - A reading is refused exactly when it's earlier than that vCPU's last one, and then nothing changes.
 - Deciding a hypercall never allocates or frees memory, never panics, and always returns.
 - Over any stretch of time, a vCPU is served no more than the burst that it had at the start, plus what each rate earned while it was in force. So changing the limits never hands out a call.
+- While its limits aren't changed, a busy guest is served every whole call that its rate earns from its first call to its last, if either of these holds:
+  - Its burst is at least 2, and its calls are never more than 1/rate seconds apart.
+  - It calls until it's throttled, and always comes back before its rate has earned more than its burst less 1. Then it also gets all the calls that it had in credit.
 - If its burst isn't 0, a hypercall that comes at least 1/rate seconds after the vCPU's last reading is served.
 - Changing the limits doesn't restart that pause. A call is served if the rates in force since the guest's last call have earned it, as they have after 1/rate seconds at the lowest of them. A guest's first call needs no pause. Both hold only if the burst wasn't 0 at any time in between.
 

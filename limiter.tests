@@ -39,6 +39,23 @@ test "fractions of a call add up, even across throttled calls" {
   expect served_at == [104, 107, 110, 114, 117, 120]
 }
 
+// In ten seconds, these rates earn 30 and 190 calls.
+test "a burst with no room for a leftover fraction costs a busy guest some of its rate" {
+  var single = bucket_of(3, 1), coarse = bucket_of(19, 2), served = (0, 0)
+  for now in u64(100)..=200 {
+    served = (served.0 + single.drain(now), served.1 + coarse.drain(now))
+  }
+
+  expect served == (1 + 25, 2 + 150)
+}
+
+test "with a burst of 1, a guest that calls slightly too fast is served every other call" {
+  var bucket = bucket_of(1, 1)
+  for call in u64(0)..20 {
+    expect (bucket.decide(100 + 9 * call) is :serve) == (call % 2 == 0)
+  }
+}
+
 test "unused credit carries over, but only up to the cap" {
   var bucket = bucket_of(10, 5)
   expect bucket.decide(100) == :serve and bucket.decide(100) == :serve

@@ -9,6 +9,16 @@ fn bucket_of(calls_per_second: u32, burst: u32) -> Bucket {
 
 fn calls(count: Size, now: u64) -> List<Event> { List.filled(count, Event.call(now)) }
 
+test "a steady guest gets its whole rate with a burst of 2" {
+  var bucket = bucket_of(3, 2)
+  expect count_served_when_steady(edit bucket, 100, List.filled(100, u64(1))) == 2 + 30
+}
+
+test "a greedy guest gets its whole rate if the burst holds a tick's earnings and one more" {
+  var bucket = bucket_of(19, 3)
+  expect count_served_when_greedy(edit bucket, 100, List.filled(100, u64(1))) == 3 + 190
+}
+
 test "a noisy guest gets its first burst, and what each rate earned in its turn" {
   var bucket = bucket_of(1, 3), events = calls(9, 100)
   events.push(:change(limits_of(10, 50), 120))
