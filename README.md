@@ -66,4 +66,4 @@ These hold for all limits, frequencies and readings:
 - Changing the limits doesn't restart that pause. A call is served if the rates in force since the guest's last call have earned it, as they have after 1/rate seconds at the lowest of them. A guest's first call needs no pause. Both hold only if the burst wasn't 0 at any time in between.
 
 ## What's only tested
-The proofs are about the Stet source. The generated C interface and the demo are only tested, by test/hosts.sh. It also checks that vCPUs on separate threads each get exactly their share, and that the built library needs no outside symbol. test/release.sh runs this page's commands and its C example, on x86-64 also without SSE. Nothing checks that the hypervisor passes true readings, or obeys the verdict.
+The proofs are about the Stet source. The generated C interface and the demo are only tested, by test/hosts.sh. It also checks that the machine code agrees with a model on five million random steps with numbers of every size, that vCPUs on separate threads each get exactly their share, and that the built library needs no outside symbol. test/release.sh runs this page's commands and its C example, on x86-64 also without SSE. Nothing checks that the hypervisor passes true readings, or obeys the verdict.

@@ -56,6 +56,97 @@ static void the_largest_numbers_stay_under_the_cap(void) {
   }
 }
 
+// A bucket that keeps whole calls apart from its progress toward the next one, and so shares no
+// arithmetic with the library's.
+struct model {
+  limiter_Limits limits;
+  uint64_t frequency, clock, calls, progress;
+};
+
+static void model_spill(struct model *model, unsigned __int128 calls) {
+  if (calls >= model->limits.burst) calls = model->limits.burst, model->progress = 0;
+  model->calls = calls;
+}
+
+// Returns false if the reading is refused.
+static bool model_advance(struct model *model, uint64_t now) {
+  if (now < model->clock) return false;
+  unsigned __int128 progress =
+      model->progress + (unsigned __int128)(now - model->clock) * model->limits.calls_per_second;
+  model->clock = now;
+  model->progress = progress % model->frequency;
+  model_spill(model, model->calls + progress / model->frequency);
+  return true;
+}
+
+static limiter_Verdict model_decide(struct model *model, uint64_t now) {
+  if (!model_advance(model, now)) return limiter_Verdict_clock_went_backwards;
+  if (model->calls == 0) return limiter_Verdict_throttle;
+  model->calls--;
+  return limiter_Verdict_serve;
+}
+
+static limiter_LimitsChange model_set_limits(struct model *model, limiter_Limits limits,
+                                             uint64_t now) {
+  if (!model_advance(model, now)) return limiter_LimitsChange_clock_went_backwards;
+  model->limits = limits;
+  model_spill(model, model->calls);
+  return limiter_LimitsChange_applied;
+}
+
+// This is xorshift, with a fixed seed so that a failure repeats.
+static uint64_t random_bits(void) {
+  static uint64_t state = 1;
+  state ^= state << 13;
+  state ^= state >> 7;
+  state ^= state << 17;
+  return state;
+}
+
+// Returns a number of up to `bits` bits. Each length is as likely, and one in four is all ones.
+static uint64_t random_number(unsigned bits) {
+  uint64_t mask = UINT64_MAX >> (63 - random_bits() % bits);
+  return random_bits() % 4 == 0 ? mask : random_bits() & mask;
+}
+
+static limiter_Limits random_limits(void) {
+  limiter_Limits limits;
+  limits.calls_per_second = random_number(32);
+  limits.burst = random_number(32);
+  return limits;
+}
+
+// The proofs stop at the source, and the model in limiter.tests only has small numbers. This takes
+// the machine code's 128-bit arithmetic through its carries.
+static void the_machine_code_agrees_with_a_model_at_every_size(void) {
+  unsigned verdicts[3] = {0};
+  for (int run = 0; run < 100000; run++) {
+    struct model model = {.limits = random_limits()};
+    while (model.frequency == 0) model.frequency = random_number(64);
+    model.calls = model.limits.burst;
+    limiter_Bucket bucket = bucket_of(model.limits, model.frequency);
+
+    for (int step = 0; step < 50; step++) {
+      // A sum that wraps is an earlier reading, as some should be.
+      uint64_t gap = random_bits() % 4 == 0 ? 0 : random_number(64);
+      uint64_t now = random_bits() % 16 == 0 ? model.clock - gap : model.clock + gap;
+
+      if (random_bits() % 8 == 0) {
+        limiter_Limits limits = random_limits();
+        assert(limiter_Bucket_set_limits(&bucket, &limits, now) ==
+               model_set_limits(&model, limits, now));
+      } else {
+        limiter_Verdict verdict = model_decide(&model, now);
+        assert(limiter_Bucket_decide(&bucket, now) == verdict);
+        verdicts[verdict]++;
+      }
+      assert(limiter_Bucket_available_calls(&bucket) == model.calls);
+    }
+  }
+
+  for (int verdict = 0; verdict < 3; verdict++) assert(verdicts[verdict] > 100000);
+}
+
 struct vcpu {
   pthread_t thread;
   limiter_Limits limits;
@@ -92,5 +183,6 @@ int main(void) {
   bad_input_is_answered_and_changes_nothing();
   a_bucket_of_zero_bytes_serves_nothing();
   the_largest_numbers_stay_under_the_cap();
+  the_machine_code_agrees_with_a_model_at_every_size();
   vcpus_on_their_own_threads_each_get_exactly_their_share();
 }
