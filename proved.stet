@@ -89,7 +89,6 @@ pub fn count_served_when_greedy(edit bucket: Bucket, start: u64, gaps: [u64]) ->
 
   var served = drain(edit bucket, start), now = start
   for at, gap in gaps {
-    invariant bucket.limits == limits and bucket.ticks_per_second == frequency
     invariant bucket.last_reading == now == start + gaps[..at].sum()
     invariant bucket.credit < frequency
     invariant (served - saved) * frequency + bucket.credit
@@ -120,7 +119,6 @@ fn drain(edit bucket: Bucket, now: u64) -> i128 {
 
   var served: i128 = 1
   loop {
-    invariant bucket.limits == limits and bucket.ticks_per_second == frequency
     invariant bucket.last_reading == now and served * frequency + bucket.credit == credit
     decreases bucket.credit
 
@@ -170,7 +168,6 @@ pub fn count_served_across_changes(edit bucket: Bucket, start: u64, events: [Eve
 
   var served: Size = 0
   for at, event in events {
-    invariant bucket.ticks_per_second == frequency
     invariant {
       so_far = history(from, limits.calls_per_second, events[..at])
       so_far.now == max(start, bucket.last_reading)
