@@ -53,17 +53,42 @@ bool may_serve(struct vcpu *vcpu, uint64_t now) {
 - A vCPU's readings have to come from one clock that doesn't wrap, even if it moves between processors. If the clock is reset, make a new bucket.
 
 ## What's proved
-These hold for all limits, frequencies and readings:
+These hold for a bucket that `new` made, with any limits, frequency and readings. The laws about runs of calls are in proved.stet.
+
+**Each call**
 - A vCPU's credit never exceeds its cap, however long it sat idle and however its limits change.
 - Refilling in one step gives the same credit as refilling one tick at a time, and a hypercall is served exactly when that credit pays for it.
 - A reading is refused exactly when it's earlier than that vCPU's last one, and then nothing changes.
 - Deciding a hypercall never allocates or frees memory, never panics, and always returns.
-- Over any stretch of time, a vCPU is served no more than the burst that it had at the start, plus what each rate earned while it was in force. So changing the limits never hands out a call.
-- While its limits aren't changed, a busy guest is served every whole call that its rate earns from its first call to its last, if either of these holds:
-  - Its burst is at least 2, and its calls are never more than 1/rate seconds apart.
-  - It calls until it's throttled, and always comes back before its rate has earned more than its burst less 1. Then it also gets all the calls that it had in credit.
-- If its burst isn't 0, a hypercall that comes at least 1/rate seconds after the vCPU's last reading is served.
-- Changing the limits doesn't restart that pause. A call is served if the rates in force since the guest's last call have earned it, as they have after 1/rate seconds at the lowest of them. A guest's first call needs no pause. Both hold only if the burst wasn't 0 at any time in between.
+
+**A noisy guest**
+- Over any stretch of time, it's served no more than the burst that it had at the start, plus what each rate earned while it was in force. So changing the limits never hands out a call.
+
+**A quiet guest,** whose burst isn't 0 at any time in its pause
+- A hypercall that comes at least 1/rate seconds after the vCPU's last reading is served.
+- Changing the limits doesn't restart the pause. A call is served if the rates in force since the guest's last call have earned it, as they have after 1/rate seconds at the lowest of them.
+- Its first call needs no pause, if its burst hasn't been 0 since `new`.
+
+**A busy guest,** while its limits aren't changed, is served every whole call that its rate earns from its first call to its last, if either of these holds:
+- Its burst is at least 2, and its calls are never more than 1/rate seconds apart.
+- It calls until it's throttled, and always comes back before its rate has earned more than its burst less 1. Then it also gets all the calls that it had in credit.
+
+**A cleared bucket,** whose fields are all 0, never serves a call, never panics, and has 0 calls available, whatever limits it's given later.
+
+### Where the proofs stop
+- They're about the Stet source, and not the machine code or the generated C interface.
+- They say nothing of a bucket that was neither made by `new` nor cleared, or of one that two threads use at once.
+- They start again at each `new`, which hands out a full burst. So don't let a guest cause one, as by resetting its vCPU, and change limits with `set_limits`.
+- A busy guest's whole share isn't proved across a change of limits. Lowering the cap drops credit on purpose.
 
 ## What's only tested
-The proofs are about the Stet source. The generated C interface and the demo are only tested, by test/hosts.sh. It also checks that the machine code agrees with a model on five million random steps with numbers of every size, that vCPUs on separate threads each get exactly their share, and that the built library needs no outside symbol. test/release.sh runs this page's commands and its C example, on x86-64 also without SSE. Nothing checks that the hypervisor passes true readings, or obeys the verdict.
+test/hosts.sh calls the built library from C, and checks that:
+- the machine code agrees with a model on five million random steps, with numbers of every size
+- a bucket of all zero bytes is a cleared one, and serves nothing
+- vCPUs on separate threads each get exactly their share
+- the demo prints what it should, and the library needs no outside symbol.
+
+test/release.sh runs this page's commands and its C example, and checks that the released header lists no claim as unproved. On x86-64, it also runs the example built without SSE, and checks that the library's machine code names no vector or x87 register.
+
+## What's checked at run time, and what isn't
+The header's `set_limits` stops the process if its `limits` pointer points into the bucket, which takes a cast. Nothing checks that the hypervisor passes valid pointers, a valid bucket or true readings, or that it obeys the verdict. The library hasn't been run inside a real hypervisor.

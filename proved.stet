@@ -1,7 +1,10 @@
-// What neither guest should ever suffer or get away with, stated in calls and ticks and not in the
-// bucket's own arithmetic. These functions call the real `decide`, and are only here to be proved.
+// What no guest should ever suffer or get away with, stated in calls and ticks and not in the
+// bucket's own arithmetic. These functions call the real methods, and are only here to be proved.
+// The noisy guest's laws are only upper bounds. The others say when a call has to be served.
 
 import ./limiter { Bucket, Limits }
+
+// ---- While the limits stay the same ----
 
 // **Noisy guest.** Whatever it did before, and however it times its calls from `start` to `end`,
 // it's served no more than its burst plus what its rate earns in that time.
