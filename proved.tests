@@ -51,3 +51,35 @@ test "a pause in which the rate is raised is as long as the two rates need" {
   expect not is_served_across_changes(edit hasty, 100, changes, 102)
   expect is_served_across_changes(edit patient, 100, changes, 103)
 }
+
+// A clock whose reading moves `step` ticks at a time.
+data HostClock { frequency: u64, step: u64 }
+
+// The burst that README.md advises.
+fn advised_burst(rate: u32, clock: HostClock) -> u32 {
+  max(2, 1 + u32(Int(rate).ceil_div(Int(clock.frequency))))
+}
+
+// Makes `pace` calls a second of true time for ten seconds, and returns how many were served.
+fn served_in_ten_seconds(limits: Limits, clock: HostClock, pace: u64) -> Int {
+  var bucket = Bucket.new(limits, clock.frequency, 0) else panic("the clock ticks")
+  var served = 0
+  for call in u64(0)..=10 * pace {
+    reading = call * clock.frequency / pace / clock.step * clock.step
+    if bucket.decide(reading) is :serve { served += 1 }
+  }
+
+  served
+}
+
+test "the advised burst serves a quiet guest on a nanosecond clock that moves every 4 ms" {
+  clock = HostClock { frequency: 1_000_000_000, step: 4_000_000 }
+  limits = limits_of(1000, advised_burst(1000, clock))
+  expect served_in_ten_seconds(limits, clock, 1000) == 10_001
+}
+
+test "the advised burst gives a busy guest its whole rate on a millisecond clock" {
+  clock = HostClock { frequency: 1000, step: 1 }
+  limits = limits_of(830, advised_burst(830, clock))
+  expect served_in_ten_seconds(limits, clock, 875) >= 8300
+}
