@@ -331,3 +331,85 @@ proof fn earns_at_least(start: Int, end: Int, rate: u32, slowest: u32, events: [
     earns_at_least(start, end, rate, slowest, events[..events.size - 1])
   }
 }
+
+// ---- In true time ----
+
+// The laws above measure time by the readings. But a clock moves `step` ticks at a time, which may
+// be one or many, so a reading lags the true time by up to a step.
+//
+// `time` is in units so small that a tick is `calls_per_second` of them, and 1 / `calls_per_second`
+// seconds is `ticks_per_second`. Each bound below is whole in these, so finer times round down.
+pub data TimedCall { time: i128, reading: u64 }
+
+// **Quiet guest.** One that starts with a full bucket, and leaves 1 / `calls_per_second` seconds of
+// true time between its calls, is never throttled. The burst is as README.md advises.
+pub fn is_served_in_true_time(edit bucket: Bucket, step: u64, calls: [TimedCall]) -> Bool {
+  require bucket.ticks_per_second > 0, bucket.available_calls() == bucket.limits.burst
+  require calls.size > 0, bucket.last_reading <= calls[0].reading
+  require fits_clock(calls, step, bucket.limits.calls_per_second)
+  require every at in 1..calls.size {
+    calls[at].time - calls[at - 1].time >= bucket.ticks_per_second
+  }
+
+  require bucket.limits.burst >= 2
+  require bucket.limits.calls_per_second <= (bucket.limits.burst - 1) * bucket.ticks_per_second
+
+  spec limits = old bucket.limits
+  spec frequency = old bucket.ticks_per_second
+
+  claim result
+
+  if bucket.decide(calls[0].reading) is not :serve { return false }
+  for at in 1..calls.size {
+    invariant bucket.limits == limits and bucket.ticks_per_second == frequency
+    invariant bucket.last_reading == calls[at - 1].reading
+    invariant bucket.credit + calls[at - 1].time - limits.calls_per_second * bucket.last_reading
+      >= (limits.burst - 1) * frequency
+
+    if bucket.decide(calls[at].reading) is not :serve { return false }
+  }
+
+  true
+}
+
+// **Busy guest.** One that calls at least every 1 / `calls_per_second` seconds of true time is
+// served every whole call that its rate earns, from its first call until a step before its last.
+// The burst is as README.md advises.
+pub fn count_served_in_true_time(edit bucket: Bucket, step: u64, calls: [TimedCall]) -> Size {
+  require bucket.ticks_per_second > 0
+  require calls.size > 0, bucket.last_reading <= calls[0].reading
+  require fits_clock(calls, step, bucket.limits.calls_per_second)
+  require every at in 1..calls.size {
+    calls[at].time - calls[at - 1].time <= bucket.ticks_per_second
+  }
+
+  require bucket.limits.burst >= 2
+  require bucket.limits.calls_per_second <= (bucket.limits.burst - 1) * bucket.ticks_per_second
+
+  spec limits = old bucket.limits
+  spec frequency = old bucket.ticks_per_second
+  spec start = calls[0].time
+  spec step_time = step * limits.calls_per_second
+
+  claim result >= (calls[calls.size - 1].time - step_time - start) / frequency
+
+  var served: Size = 0
+  if bucket.decide(calls[0].reading) is :serve { served += 1 }
+  for at in 1..calls.size {
+    invariant bucket.limits == limits and bucket.ticks_per_second == frequency
+    invariant bucket.last_reading == calls[at - 1].reading
+    invariant served * frequency + bucket.credit
+      >= limits.calls_per_second * bucket.last_reading - start
+    invariant (served + 1) * frequency > calls[at - 1].time - step_time - start
+
+    if bucket.decide(calls[at].reading) is :serve { served += 1 }
+  }
+
+  served
+}
+
+// Whether a clock that moves `step` ticks at a time could have given these calls their readings.
+fn fits_clock(calls: [TimedCall], step: u64, rate: u32) -> Bool {
+  calls.all(call => i128(call.reading) * rate <= call.time <= (i128(call.reading) + step) * rate)
+    and every at in 1..calls.size { calls[at - 1].reading <= calls[at].reading }
+}
