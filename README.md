@@ -47,13 +47,14 @@ bool may_serve(struct vcpu *vcpu, uint64_t now) {
 | `available_calls(&bucket)` | Returns the whole calls in credit, as of the last reading. |
 
 - Rates and bursts are any 32-bit number, and readings and frequencies any 64-bit one. A rate of 0 never refills, and a burst of 0 serves nothing.
-- Credit over the cap is dropped, even a fraction of a call. So for a busy guest to get its whole rate, set the burst to at least 2, and on a coarse clock to at least 1 more than a tick earns. With a burst of 1, a guest that calls slightly faster than its rate gets about half of it.
+- **Set the burst to at least 2 more than the rate earns in one step of the clock,** rounded up, or a guest may get less than its rate. A step is how far the reading moves at a time, which can be many ticks. At 1000 calls a second, that's a burst of 3 on a cycle counter, and 6 on a nanosecond clock that moves every 4 ms. If a throttled guest has to wait before it calls again, add what that wait earns.
+- Credit over the cap is dropped, even a fraction of a call. So with a burst of 1, a guest that calls at its rate, or slightly faster, may get only half of it.
 - Only `new` makes a bucket that serves calls. One of all zero bytes, as in a cleared vCPU struct, serves nothing and has 0 calls available, even after `set_limits`. Never pass any other bytes, such as uninitialized memory or a bucket that a guest could write to. Nothing checks them, so they may serve without limit or stop the hypervisor.
 - Use a bucket from one thread at a time. If an operator's thread calls `set_limits`, lock that vCPU's bucket, and read the clock inside the lock. Different vCPUs need no lock between them.
 - A vCPU's readings have to come from one clock that doesn't wrap, even if it moves between processors. If the clock is reset, make a new bucket.
 
 ## What's proved
-These hold for a bucket that `new` made, with any limits, frequency and readings. The laws about runs of calls are in proved.stet.
+These hold for a bucket that `new` made, with any limits, frequency and readings. Time is as the readings show it, except under "In true time". The laws about runs of calls are in proved.stet.
 
 **Each call**
 - A vCPU's credit never exceeds its cap, however long it sat idle and however its limits change.
@@ -72,6 +73,10 @@ These hold for a bucket that `new` made, with any limits, frequency and readings
 **A busy guest,** while its limits aren't changed, is served every whole call that its rate earns from its first call to its last, if either of these holds:
 - Its burst is at least 2, and its calls are never more than 1/rate seconds apart.
 - It calls until it's throttled, and always comes back before its rate has earned more than its burst less 1. Then it also gets all the calls that it had in credit.
+
+**In true time,** on a clock whose readings lag by up to a step, and while the limits aren't changed:
+- A guest that starts with a full bucket, and leaves 1/rate seconds between calls, is never throttled if its burst is at least 1 more than a step earns.
+- A guest that calls at least every 1/rate seconds is served every whole call that its rate earns, from its first call until a step before its last, if its burst is at least 2 more than a step earns.
 
 **A cleared bucket,** whose fields are all 0, never serves a call, never panics, and has 0 calls available, whatever limits it's given later.
 

@@ -342,7 +342,8 @@ proof fn earns_at_least(start: Int, end: Int, rate: u32, slowest: u32, events: [
 pub data TimedCall { time: i128, reading: u64 }
 
 // **Quiet guest.** One that starts with a full bucket, and leaves 1 / `calls_per_second` seconds of
-// true time between its calls, is never throttled. The burst is as README.md advises.
+// true time between its calls, is never throttled. The burst has to hold what a step of the clock
+// earns, and one call more.
 pub fn is_served_in_true_time(edit bucket: Bucket, step: u64, calls: [TimedCall]) -> Bool {
   require bucket.ticks_per_second > 0, bucket.available_calls() == bucket.limits.burst
   require calls.size > 0, bucket.last_reading <= calls[0].reading
@@ -351,8 +352,8 @@ pub fn is_served_in_true_time(edit bucket: Bucket, step: u64, calls: [TimedCall]
     calls[at].time - calls[at - 1].time >= bucket.ticks_per_second
   }
 
-  require bucket.limits.burst >= 2
-  require bucket.limits.calls_per_second <= (bucket.limits.burst - 1) * bucket.ticks_per_second
+  require step * bucket.limits.calls_per_second
+    <= (bucket.limits.burst - 1) * bucket.ticks_per_second
 
   spec limits = old bucket.limits
   spec frequency = old bucket.ticks_per_second
@@ -374,7 +375,7 @@ pub fn is_served_in_true_time(edit bucket: Bucket, step: u64, calls: [TimedCall]
 
 // **Busy guest.** One that calls at least every 1 / `calls_per_second` seconds of true time is
 // served every whole call that its rate earns, from its first call until a step before its last.
-// The burst is as README.md advises.
+// The burst has to hold what a step of the clock earns, and two calls more.
 pub fn count_served_in_true_time(edit bucket: Bucket, step: u64, calls: [TimedCall]) -> Size {
   require bucket.ticks_per_second > 0
   require calls.size > 0, bucket.last_reading <= calls[0].reading
@@ -383,8 +384,8 @@ pub fn count_served_in_true_time(edit bucket: Bucket, step: u64, calls: [TimedCa
     calls[at].time - calls[at - 1].time <= bucket.ticks_per_second
   }
 
-  require bucket.limits.burst >= 2
-  require bucket.limits.calls_per_second <= (bucket.limits.burst - 1) * bucket.ticks_per_second
+  require step * bucket.limits.calls_per_second
+    <= (bucket.limits.burst - 2) * bucket.ticks_per_second
 
   spec limits = old bucket.limits
   spec frequency = old bucket.ticks_per_second

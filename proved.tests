@@ -57,29 +57,42 @@ data HostClock { frequency: u64, step: u64 }
 
 // The burst that README.md advises.
 fn advised_burst(rate: u32, clock: HostClock) -> u32 {
-  max(2, 1 + u32(Int(rate).ceil_div(Int(clock.frequency))))
+  2 + u32(Int(rate * clock.step).ceil_div(Int(clock.frequency)))
 }
 
-// Makes `pace` calls a second of true time for ten seconds, and returns how many were served.
-fn served_in_ten_seconds(limits: Limits, clock: HostClock, pace: u64) -> Int {
-  var bucket = Bucket.new(limits, clock.frequency, 0) else panic("the clock ticks")
-  var served = 0
+// Ten seconds of calls, at `pace` a second of true time, by a guest that's allowed `rate`.
+fn paced_calls(rate: u32, clock: HostClock, pace: u64) -> List<TimedCall> {
+  var paced = List<TimedCall>()
   for call in u64(0)..=10 * pace {
+    time = i128(call) * clock.frequency * rate / pace
     reading = call * clock.frequency / pace / clock.step * clock.step
-    if bucket.decide(reading) is :serve { served += 1 }
+    paced.push(TimedCall { time, reading })
   }
 
-  served
+  paced
+}
+
+fn bucket_on(clock: HostClock, rate: u32, burst: u32) -> Bucket {
+  Bucket.new(limits_of(rate, burst), clock.frequency, 0) else panic("the clock ticks")
 }
 
 test "the advised burst serves a quiet guest on a nanosecond clock that moves every 4 ms" {
   clock = HostClock { frequency: 1_000_000_000, step: 4_000_000 }
-  limits = limits_of(1000, advised_burst(1000, clock))
-  expect served_in_ten_seconds(limits, clock, 1000) == 10_001
+  var bucket = bucket_on(clock, 1000, advised_burst(1000, clock))
+  expect is_served_in_true_time(edit bucket, clock.step, paced_calls(1000, clock, 1000))
 }
 
 test "the advised burst gives a busy guest its whole rate on a millisecond clock" {
   clock = HostClock { frequency: 1000, step: 1 }
-  limits = limits_of(830, advised_burst(830, clock))
-  expect served_in_ten_seconds(limits, clock, 875) >= 8300
+  var bucket = bucket_on(clock, 830, advised_burst(830, clock))
+  expect count_served_in_true_time(edit bucket, clock.step, paced_calls(830, clock, 875)) >= 8300
+}
+
+// A seventh of a second isn't a whole number of ticks, so some of its pauses read too short.
+test "with a burst of 1, a guest at exactly its rate is throttled even on a 3 GHz clock" {
+  clock = HostClock { frequency: 3_000_000_000, step: 1 }
+  readings = paced_calls(7, clock, 7).map(call => call.reading)
+  var single = bucket_on(clock, 7, 1), double = bucket_on(clock, 7, 2)
+  expect count_served(edit single, 0, 10 * clock.frequency, readings) == 41
+  expect count_served(edit double, 0, 10 * clock.frequency, readings) == 71
 }
