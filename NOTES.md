@@ -5,6 +5,7 @@
 - **What should a reading far in the future do?** It looks just like a long idle gap, so it's accepted and fills the bucket. If it was a glitch, the true readings after it are earlier, and are refused until the hypervisor makes that vCPU a new bucket. The same goes for a clock that wraps or is reset.
 - **Does a raised rate or a lifted cap of 0 count for a pause that has already begun?** It's taken to count only from the change. So a guest that waits 1/rate seconds at the new rate can still be throttled just after one. Serving it would hand out credit that no rate had earned, against rule 5.
 - **Should a burst that's too small for the clock be refused?** It's accepted, since the library isn't told how far the clock moves at a time, and a cap is never exceeded. So a guest can be throttled below its rate with no warning: with a burst of 1, one that makes its allowed 7 calls a second on a 3 GHz clock is served 4. README.md says what burst to set.
+- **Should `set_limits` refuse a cleared bucket?** It answers `applied`, though that bucket goes on serving nothing. So a hypervisor that forgot `new` sees a guest that's always throttled, and no error. Refusing would add a third answer for C callers to handle.
 
 ## Rules that must always hold
 1. A vCPU's credit never exceeds its cap, however long it sat idle.

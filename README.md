@@ -49,9 +49,10 @@ bool may_serve(struct vcpu *vcpu, uint64_t now) {
 - Rates and bursts are any 32-bit number, and readings and frequencies any 64-bit one. A rate of 0 never refills, and a burst of 0 serves nothing.
 - **Set the burst to at least 2 more than the rate earns in one step of the clock,** rounded up, or a guest may get less than its rate. A step is how far the reading moves at a time, which can be many ticks. At 1000 calls a second, that's a burst of 3 on a cycle counter, and 6 on a nanosecond clock that moves every 4 ms. If a throttled guest has to wait before it calls again, add what that wait earns.
 - Credit over the cap is dropped, even a fraction of a call. So with a burst of 1, a guest that calls at its rate, or slightly faster, may get only half of it.
-- Only `new` makes a bucket that serves calls. One of all zero bytes, as in a cleared vCPU struct, serves nothing and has 0 calls available, even after `set_limits`. Never pass any other bytes, such as uninitialized memory or a bucket that a guest could write to. Nothing checks them, so they may serve without limit or stop the hypervisor.
+- Only `new` makes a bucket that serves calls. One of all zero bytes, as in a cleared vCPU struct, serves nothing and has 0 calls available, even after `set_limits` has answered `applied`. Never pass any other bytes, such as uninitialized memory or a bucket that a guest could write to. Nothing checks them, so they may serve without limit or stop the hypervisor.
 - Use a bucket from one thread at a time. If an operator's thread calls `set_limits`, lock that vCPU's bucket, and read the clock inside the lock. Different vCPUs need no lock between them.
 - A vCPU's readings have to come from one clock that doesn't wrap, even if it moves between processors. If the clock is reset, make a new bucket.
+- One false reading far in the future is accepted, and every true one after it is then refused, by `set_limits` too. The example above would take that for throttling. So report `clock_went_backwards`, and make a new bucket if it goes on.
 
 ## What's proved
 These hold for a bucket that `new` made, with any limits, frequency and readings. Time is as the readings show it, except under "In true time". The laws about runs of calls are in proved.stet.
@@ -83,8 +84,9 @@ These hold for a bucket that `new` made, with any limits, frequency and readings
 ### Where the proofs stop
 - They're about the Stet source, and not the machine code or the generated C interface.
 - They say nothing of a bucket that was neither made by `new` nor cleared, or of one that two threads use at once.
+- Each promise that a guest is served assumes that none of its calls is refused for an earlier reading.
 - They start again at each `new`, which hands out a full burst. So don't let a guest cause one, as by resetting its vCPU, and change limits with `set_limits`.
-- A busy guest's whole share isn't proved across a change of limits. Lowering the cap drops credit on purpose.
+- Across a change of limits, they don't cover a busy guest's whole share, or the promises in true time. Lowering the cap drops credit on purpose.
 
 ## What's only tested
 test/hosts.sh calls the built library from C, and checks that:
