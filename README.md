@@ -48,11 +48,14 @@ bool may_serve(struct vcpu *vcpu, uint64_t now) {
 
 - Rates and bursts are any 32-bit number, and readings and frequencies any 64-bit one. A rate of 0 never refills, and a burst of 0 serves nothing.
 - **Set the burst to at least 2 more than the rate earns in one step of the clock,** rounded up, or a guest may get less than its rate. A step is how far the reading moves at a time, which can be many ticks. At 1000 calls a second, that's a burst of 3 on a cycle counter, and 6 on a nanosecond clock that moves every 4 ms. If a throttled guest has to wait before it calls again, add what that wait earns.
+- A burst that's too small for the clock is accepted with no warning, since the library isn't told the step. With a burst of 1, a guest that makes its allowed 7 calls a second on a 3 GHz clock is served 4.
 - Credit over the cap is dropped, even a fraction of a call. So with a burst of 1, a guest that calls at its rate, or slightly faster, may get only half of it.
+- A raised rate or a lifted cap counts only from the change. So a guest that has paused for 1/rate seconds at the new rate can still be throttled just after one.
 - Only `new` makes a bucket that serves calls. One of all zero bytes, as in a cleared vCPU struct, serves nothing and has 0 calls available, even after `set_limits` has answered `applied`. Never pass any other bytes, such as uninitialized memory or a bucket that a guest could write to. Nothing checks them, so they may serve without limit or stop the hypervisor.
 - Use a bucket from one thread at a time. If an operator's thread calls `set_limits`, lock that vCPU's bucket, and read the clock inside the lock. Different vCPUs need no lock between them.
+- The last reading is each vCPU's own, so a reading that's earlier than another vCPU's is accepted.
 - A vCPU's readings have to come from one clock that doesn't wrap, even if it moves between processors. If the clock is reset, make a new bucket.
-- One false reading far in the future is accepted, and every true one after it is then refused, by `set_limits` too. The example above would take that for throttling. So report `clock_went_backwards`, and make a new bucket if it goes on.
+- One false reading far in the future is accepted and refills the bucket, as a long idle would. Every true one after it is then refused, by `set_limits` too. The example above would take that for throttling. So report `clock_went_backwards`, and make a new bucket if it goes on.
 
 ## What's proved
 These hold for a bucket that `new` made, with any limits, frequency and readings. Time is as the readings show it, except under "In true time". The laws about runs of calls are in proved.stet.
