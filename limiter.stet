@@ -1,5 +1,6 @@
 // Rations a hypervisor's hypercalls, with a token bucket for each vCPU. The hypervisor keeps the
-// buckets and reads the clock, and calls `decide` before it serves each hypercall.
+// buckets and reads the clock, and calls `decide` before it serves each hypercall, or `request` for
+// one that costs more.
 
 import ./refill { Credit }
 
@@ -19,6 +20,20 @@ pub type Verdict =
   | serve
   // The vCPU hasn't the credit for a whole call. Nothing was charged.
   | throttle
+  // The reading was earlier than this bucket's last one. Nothing has changed.
+  | clock_went_backwards
+
+// The answer to a request. A unit is what an ordinary hypercall costs.
+pub type Answer =
+  // Do this many units of work. They have been paid for.
+  | granted(u32)
+  // Ask again at this reading, the earliest at which the request would be granted. Nothing was
+  // charged, and nothing is reserved.
+  | wait_until(u64)
+  // No reading would do, under these limits. Nothing was charged.
+  | never_granted
+  // The least was 0, or above the most. Nothing has changed.
+  | invalid
   // The reading was earlier than this bucket's last one. Nothing has changed.
   | clock_went_backwards
 
@@ -95,6 +110,61 @@ export fn Bucket.decide(edit self, now: u64) -> Verdict {
   :serve
 }
 
+// Decides a request for `least` to `most` units that arrives at the clock reading `now`, and
+// charges for what's granted. The two are equal for work that can't be split.
+export fn Bucket.request(edit self, least: u32, most: u32, now: u64) -> Answer {
+  claim never allocates
+  claim never frees
+  claim terminates
+  claim @limits == old @limits
+
+  // **Clock.** It never takes the bucket back in time, or changes what a tick is worth.
+  claim @last_reading >= old @last_reading and @ticks_per_second == old @ticks_per_second
+
+  // **Clock.** An earlier reading is refused, and no other is.
+  claim (result is :clock_went_backwards) == (now < old @last_reading)
+  claim (result is :invalid) == (now >= old @last_reading and not (0 < least <= most))
+
+  // A refused or invalid request changes nothing, and any other's reading counts as the last one.
+  claim if result is :clock_went_backwards | :invalid {
+    identical(self, old self)
+  } else {
+    @last_reading == now
+  }
+
+  // **Refill.** It's granted exactly when ticking up to now would have left enough for the least.
+  claim if now >= old @last_reading and 0 < least <= most {
+    (result is :granted(_)) == (0 < least * @ticks_per_second <= (old self).ticked_credit(now))
+  }
+
+  // **Charge.** A grant is as large as the request and the credit allow, and nothing else costs.
+  claim if result is :granted(units) {
+    least <= units
+      and units == min(most, (old self).ticked_credit(now) / @ticks_per_second)
+      and @credit == (old self).ticked_credit(now) - units * @ticks_per_second
+  }
+
+  claim if result is :wait_until(_) | :never_granted { @credit == (old self).ticked_credit(now) }
+
+  // **Blocked.** It's no use waiting for more than the burst, or on a cleared bucket.
+  claim if least > @limits.burst or @ticks_per_second == 0 {
+    result is not :granted(_) | :wait_until(_)
+  }
+
+  if now < @last_reading { return :clock_went_backwards }
+  if least == 0 or least > most { return :invalid }
+  @advance_to(now)
+
+  units = min(most, @available_calls())
+  if units < least {
+    reading = @first_reading_with(least) else return :never_granted
+    return :wait_until(reading)
+  }
+
+  @credit -= i128(units) * @ticks_per_second
+  :granted(units)
+}
+
 // Changes the limits from the reading `now` on. The time before that is credited under the old
 // ones, and any credit over the new cap is dropped.
 export fn Bucket.set_limits(edit self, limits: Limits, now: u64) -> LimitsChange {
@@ -137,6 +207,18 @@ fn Bucket.advance_to(edit self, now: u64) {
   full = cap(@limits, @ticks_per_second)
   @credit = refill.in_one_step(@credit, @limits.calls_per_second, full, now - @last_reading)
   @last_reading = now
+}
+
+// Returns the earliest reading at which the bucket, left alone, holds `units`, if there is one.
+fn Bucket.first_reading_with(self, units: u32) -> u64? {
+  proved require units > @available_calls()
+
+  rate = @limits.calls_per_second
+  if units > @limits.burst or rate == 0 or @ticks_per_second == 0 { return none }
+
+  shortfall = i128(units) * @ticks_per_second - @credit
+  ticks = (shortfall + rate - 1) / rate  // Rounded up, since a tick earns all at once.
+  u64.of(@last_reading + ticks)
 }
 
 fn cap(limits: Limits, ticks_per_second: u64) -> Credit { i128(limits.burst) * ticks_per_second }

@@ -128,10 +128,108 @@ test "limits that come with an earlier reading are refused" {
   expect bucket == before
 }
 
+// A full bucket at reading `now`.
+fn bucket_on(ticks_per_second: u64, calls_per_second: u32, burst: u32, now: u64 = 0) -> Bucket {
+  limits = Limits { calls_per_second, burst }
+  Bucket.new(limits, ticks_per_second, now) else panic("the clock ticks")
+}
+
+test "work that can't be split is granted whole, or must wait" {
+  var bucket = bucket_on(1000, 100, 50)
+  expect bucket.request(30, 30, 0) == :granted(30) and bucket.available_calls() == 20
+  expect bucket.request(30, 30, 0) == :wait_until(100) and bucket.available_calls() == 20
+  expect bucket.request(30, 30, 99) == :wait_until(100) and bucket.available_calls() == 29
+  expect bucket.request(30, 30, 100) == :granted(30) and bucket.available_calls() == 0
+}
+
+test "a batch is granted in pieces, and leaves its fraction to ordinary hypercalls" {
+  var bucket = bucket_on(1000, 100, 50)
+  expect bucket.request(8, 512, 0) == :granted(50)
+  expect bucket.request(8, 462, 0) == :wait_until(80)
+  expect bucket.request(8, 462, 125) == :granted(12)
+  expect bucket.decide(129) == :throttle and bucket.decide(130) == :serve
+}
+
+test "a wait that ends between two ticks lasts until the later one" {
+  var bucket = bucket_on(3_000_000_000, 7, 5)
+  expect bucket.request(5, 5, 0) == :granted(5)
+  expect bucket.request(2, 2, 0) == :wait_until(857_142_858)
+  expect bucket.request(2, 2, 857_142_857) == :wait_until(857_142_858)
+  expect bucket.request(2, 2, 857_142_858) == :granted(2)
+}
+
+test "more than the burst is never granted, but its reading counts as the last one" {
+  var bucket = bucket_on(1000, 100, 50)
+  expect bucket.request(51, 51, 10) == :never_granted and bucket.available_calls() == 50
+  expect bucket.decide(9) == :clock_went_backwards
+}
+
+test "at a rate of 0, more than the credit is never granted" {
+  var bucket = bucket_on(1000, 0, 5)
+  expect bucket.request(3, 3, 0) == :granted(3)
+  expect bucket.request(3, 3, 0) == :never_granted
+  expect bucket.request(1, 3, 0) == :granted(2)
+}
+
+test "a cleared bucket never grants, even once it's given limits" {
+  limits = Limits { calls_per_second: 0, burst: 0 }
+  var bucket = Bucket { limits, ticks_per_second: 0, last_reading: 0, credit: 0 }
+  expect bucket.request(1, 1, 0) == :never_granted
+  expect bucket.set_limits(Limits { calls_per_second: 100, burst: 50 }, 0) == :applied
+  expect bucket.request(1, 1, 1000) == :never_granted
+}
+
+test "a bad request changes nothing, and an earlier reading is reported first" {
+  var bucket = bucket_on(1000, 100, 50, now: 100)
+  before = bucket
+  expect bucket.request(0, 0, 200) == :invalid
+  expect bucket.request(0, 5, 200) == :invalid
+  expect bucket.request(6, 5, 200) == :invalid
+  expect bucket.request(0, 0, 99) == :clock_went_backwards
+  expect bucket.request(1, 1, 99) == :clock_went_backwards
+  expect bucket == before
+  expect bucket.request(1, 1, 150) == :granted(1) and bucket.available_calls() == 49
+}
+
+test "a change of limits during a wait changes the answer" {
+  var bucket = bucket_on(1000, 100, 50)
+  expect bucket.request(50, 50, 0) == :granted(50)
+  expect bucket.request(40, 40, 0) == :wait_until(400)
+  expect bucket.set_limits(Limits { calls_per_second: 1000, burst: 50 }, 100) == :applied
+  expect bucket.request(40, 40, 100) == :wait_until(130)
+  expect bucket.set_limits(Limits { calls_per_second: 1000, burst: 39 }, 110) == :applied
+  expect bucket.request(40, 40, 110) == :never_granted and bucket.available_calls() == 20
+}
+
+test "a wait can end at the largest reading, but not after it" {
+  (most, end) = (u32.max_value(), u64.max_value())
+  var bucket = bucket_on(end, most, most), later = bucket_on(end, most, most, now: 1)
+  expect bucket.request(most, most, 0) == :granted(most)
+  expect bucket.request(most, most, 0) == :wait_until(end)
+  expect bucket.request(most, most, end) == :granted(most)
+  expect later.request(most, most, 1) == :granted(most)
+  expect later.request(most, most, 1) == :never_granted
+}
+
+test "a guest that's parked until each reading it's given gets its burst and its whole rate" {
+  var bucket = bucket_on(3_000_000_000, 1000, 200), now: u64 = 0, grants = 0, waits = 0
+  while now <= 3_000_000_000 {
+    answer = bucket.request(50, 50, now)
+    if answer is :wait_until(reading) {
+      (now, waits) = (reading, waits + 1)
+    } else {
+      expect answer == :granted(50)
+      grants += 1
+    }
+  }
+
+  expect (grants, waits, now) == (24, 21, 3_150_000_000)
+}
+
 // The numbers are small, so that buckets often run dry and fill up.
 type Few = u8 where it <= 6
 type Gap = Int where -3 <= it <= 12
-type Step = call(Gap) | configure(Gap, Few, Few)
+type Step = call(Gap) | request(Gap, Few, Few) | configure(Gap, Few, Few)
 
 // A bucket as the spec words it. It lives through every tick, and keeps whole calls apart from its
 // progress toward the next one.
@@ -154,6 +252,28 @@ fn Model.call(edit self, now: Int) -> Verdict {
   if @calls == 0 { return :throttle }
   @calls -= 1
   :serve
+}
+
+fn Model.request(edit self, now: Int, least: Int, most: Int) -> Answer {
+  if now < @clock { return :clock_went_backwards }
+  if least == 0 or least > most { return :invalid }
+  while @clock < now { @tick() }
+
+  if @calls >= least {
+    units = min(most, @calls)
+    @calls -= units
+    return :granted(u32(units))
+  }
+
+  // It lives through the wait, and gives up when a tick no longer adds anything.
+  var waiting = copy self
+  while waiting.calls < least {
+    before = (waiting.calls, waiting.progress)
+    waiting.tick()
+    if (waiting.calls, waiting.progress) == before { return :never_granted }
+  }
+
+  :wait_until(u64(waiting.clock))
 }
 
 fn Model.configure(edit self, now: Int, rate: Int, burst: Int) -> LimitsChange {
@@ -186,6 +306,10 @@ test "a bucket agrees with a model that ticks" (
       :call(gap) => {
         now = model.clock + gap
         expect bucket.decide(u64(now)) == model.call(now)
+      }
+      :request(gap, least, most) => {
+        now = model.clock + gap
+        expect bucket.request(least, most, u64(now)) == model.request(now, least, most)
       }
       :configure(gap, rate, burst) => {
         now = model.clock + gap
