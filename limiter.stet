@@ -2,6 +2,7 @@
 // buckets and reads the clock, and calls `decide` before it serves each hypercall, or `request` for
 // one that costs more.
 
+import cost
 import ./refill { Credit }
 
 // A panic would take the hypervisor down, so bad input is always answered with a value.
@@ -117,6 +118,9 @@ export fn Bucket.request(edit self, least: u32, most: u32, now: u64) -> Answer {
   claim never frees
   claim terminates
   claim @limits == old @limits
+
+  // It runs no loop, so a guest can't choose numbers that keep the hypervisor busy.
+  claim cost.steps() == 0
 
   // **Clock.** It never takes the bucket back in time, or changes what a tick is worth.
   claim @last_reading >= old @last_reading and @ticks_per_second == old @ticks_per_second

@@ -130,6 +130,22 @@ fn drain(edit bucket: Bucket, now: u64) -> i128 {
   }
 }
 
+// **Waiting guest.** Whatever reading it asks `again` at, the same request is granted exactly if
+// that's the one that it was told to wait for, or later. Asking too soon doesn't move that reading.
+// If it was told never, no reading does.
+pub fn is_wait_exact(edit bucket: Bucket, least: u32, most: u32, now: u64, again: u64) -> Bool {
+  claim result
+
+  first = bucket.request(least, most, now)
+  second = bucket.request(least, most, again)
+  match first {
+    :wait_until(reading) if again >= reading => second is :granted(_)
+    :wait_until(_) | :never_granted => second
+      == if again < now { :clock_went_backwards } else { first }
+    :granted(_) | :invalid | :clock_went_backwards => true
+  }
+}
+
 // ---- While an operator changes the limits ----
 
 // Something that reaches a vCPU's bucket, with its clock reading.

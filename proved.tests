@@ -19,6 +19,13 @@ test "a greedy guest gets its whole rate if the burst holds a tick's earnings an
   expect count_served_when_greedy(edit bucket, 100, List.filled(100, u64(1))) == 3 + 190
 }
 
+// At 3 a second, 2 units take a little under 7 ticks, and 6 are more than the burst.
+test "a wait is exact, at every reading around it" {
+  var bucket = bucket_of(3, 5)
+  expect bucket.request(5, 5, 100) == :granted(5) and bucket.request(2, 9, 100) == :wait_until(107)
+  expect is_wait_exact(edit bucket, each(u32(2), 6), 9, 101, u64(each(99..110)))
+}
+
 test "a noisy guest gets its first burst, and what each rate earned in its turn" {
   var bucket = bucket_of(1, 3), events = calls(9, 100)
   events.push(:change(limits_of(10, 50), 120))
