@@ -148,12 +148,15 @@ pub fn is_wait_exact(edit bucket: Bucket, least: u32, most: u32, now: u64, again
 
 // ---- While an operator changes the limits ----
 
+pub data Request { least: u32, most: u32, reading: u64 }
+
 // Something that reaches a vCPU's bucket, with its clock reading.
-pub type Event = call(u64) | change(Limits, u64)
+pub type Event = call(u64) | request(Request) | change(Limits, u64)
 
 fn Event.reading(self) -> u64 {
   match self {
     :call(now) => now
+    :request(request) => request.reading
     :change(_, now) => now
   }
 }
@@ -166,6 +169,7 @@ spec fn history(start: Int, rate: Int, events: [Event]) -> History {
   event = events.last() else return History { now: start, rate, earned: 0 }
   before = history(start, rate, events[..events.size - 1])
   if event.reading() < before.now { return before }
+  if event is :request(request) and not (0 < request.least <= request.most) { return before }
 
   History {
     now: event.reading(),
@@ -174,9 +178,10 @@ spec fn history(start: Int, rate: Int, events: [Event]) -> History {
   }
 }
 
-// **Noisy guest.** From `start` on, it's served no more than the burst that it had then, plus what
-// each rate earned while it was in force. So no change of limits, or run of them, hands out a call.
-pub fn count_served_across_changes(edit bucket: Bucket, start: u64, events: [Event]) -> Size {
+// **Noisy guest.** From `start` on, it gets no more units than the burst that it had then, plus
+// what each rate earned while it was in force. So no mix of calls, requests and changes of limits
+// hands out a unit.
+pub fn count_served_across_changes(edit bucket: Bucket, start: u64, events: [Event]) -> i128 {
   require bucket.ticks_per_second > 0, every event in events { event.reading() >= start }
 
   spec limits = old bucket.limits
@@ -185,7 +190,7 @@ pub fn count_served_across_changes(edit bucket: Bucket, start: u64, events: [Eve
 
   claim result <= limits.burst + history(from, limits.calls_per_second, events).earned / frequency
 
-  var served: Size = 0
+  var served: i128 = 0
   for at, event in events {
     invariant {
       so_far = history(from, limits.calls_per_second, events[..at])
@@ -198,6 +203,10 @@ pub fn count_served_across_changes(edit bucket: Bucket, start: u64, events: [Eve
 
     match event {
       :call(now) => if bucket.decide(now) is :serve { served += 1 }
+      :request(request) => {
+        answer = bucket.request(request.least, request.most, request.reading)
+        if answer is :granted(units) { served += units }
+      }
       :change(new_limits, now) => _ = bucket.set_limits(new_limits, now)
     }
   }
@@ -213,7 +222,7 @@ pub fn count_served_up_to_rate(
   end: u64,
   fastest: u32,
   events: [Event],
-) -> Size {
+) -> i128 {
   require bucket.ticks_per_second > 0, bucket.limits.calls_per_second <= fastest
   require start <= end, every event in events { start <= event.reading() <= end }
   require every event in events { event.sets_no_rate_above(fastest) }

@@ -34,6 +34,28 @@ test "a noisy guest gets its first burst, and what each rate earned in its turn"
   expect count_served_across_changes(edit bucket, 100, events) == 3 + 2 + 5
 }
 
+test "batches buy a noisy guest no more than its burst and its rate" {
+  var bucket = bucket_of(1000, 200), events = List<Event>()
+  for now in u64(100)..=110 {
+    events.append(calls(9, now))
+    events.append(List.filled(9, Event.request(Request { least: 1, most: 512, reading: now })))
+  }
+
+  expect count_served_up_to_rate(edit bucket, 100, 110, 1000, events) == 200 + 1000
+}
+
+test "an invalid request's reading doesn't get a later change of limits refused" {
+  var bucket = bucket_of(1, 3)
+  events: List<Event> = [
+    :request(Request { least: 3, most: 3, reading: 100 }),
+    :request(Request { least: 0, most: 3, reading: 109 }),
+    :change(limits_of(10, 50), 100),
+    :request(Request { least: 1, most: 50, reading: 109 }),
+  ]
+
+  expect count_served_across_changes(edit bucket, 100, events) == 3 + 9
+}
+
 test "switching the cap off and on earns a guest nothing" {
   var bucket = bucket_of(1, 3), events = calls(9, 100)
   for now in u64(101)..=109 {
