@@ -146,6 +146,94 @@ pub fn is_wait_exact(edit bucket: Bucket, least: u32, most: u32, now: u64, again
   }
 }
 
+// **Parked guest.** One that asks until it must wait, at `start` and each time that it's woken,
+// loses nothing. It's granted what it had in credit and all that its rate earns, but for less than
+// its least, which is still in the bucket. `slack` is a step of the clock plus the most that the
+// timer is late, and the burst has to hold what that earns on top of the least.
+pub fn count_granted_when_parked(
+  edit bucket: Bucket,
+  least: u32,
+  most: u32,
+  start: u64,
+  slack: u64,
+  delays: [u64],
+) -> i128 {
+  require bucket.ticks_per_second > 0, bucket.last_reading <= start, 0 < least <= most
+  require every delay in delays { delay < slack }
+  require slack * bucket.limits.calls_per_second
+    <= (bucket.limits.burst - least) * bucket.ticks_per_second
+
+  spec limits = old bucket.limits
+  spec frequency = old bucket.ticks_per_second
+  spec saved = (old bucket).available_calls()
+
+  claim bucket.last_reading >= start and bucket.available_calls() < least
+  claim result + bucket.available_calls()
+    >= saved + limits.calls_per_second * (bucket.last_reading - start) / frequency
+
+  var round = ask_until_parked(edit bucket, least, most, start)
+  var granted = round.granted
+  for delay in delays {
+    invariant bucket.limits == limits and bucket.ticks_per_second == frequency
+    invariant bucket.last_reading >= start and is_parked(bucket, least, round.wake)
+    invariant (granted - saved) * frequency + bucket.credit
+      >= limits.calls_per_second * (bucket.last_reading - start)
+
+    // It stops early only if no reading would do, or the clock has run out.
+    wake = round.wake else break
+    now = wake.checked_add(delay) else break
+    round = ask_until_parked(edit bucket, least, most, now)
+    granted += round.granted
+  }
+
+  granted
+}
+
+// The units that a guest was granted at one reading, and the reading that it was then given.
+data Round { granted: i128, wake: u64? }
+
+// Repeats a request at one reading until it isn't granted.
+fn ask_until_parked(edit bucket: Bucket, least: u32, most: u32, now: u64) -> Round {
+  require bucket.ticks_per_second > 0, bucket.last_reading <= now, 0 < least <= most
+
+  spec limits = old bucket.limits
+  spec frequency = old bucket.ticks_per_second
+  spec earned = limits.calls_per_second * (now - old bucket.last_reading)
+  spec credit = min(old bucket.credit + earned, limits.burst * frequency)
+
+  claim terminates
+  claim bucket.limits == limits and bucket.ticks_per_second == frequency
+  claim bucket.last_reading == now and is_parked(bucket, least, result.wake)
+  claim result.granted * frequency + bucket.credit == credit
+
+  var granted: i128 = 0
+  loop {
+    invariant bucket.limits == limits and bucket.ticks_per_second == frequency
+    invariant if granted == 0 {
+      identical(bucket, old bucket)
+    } else {
+      granted > 0 and bucket.last_reading == now and granted * frequency + bucket.credit == credit
+    }
+
+    decreases credit - granted
+
+    match bucket.request(least, most, now) {
+      :granted(units) => granted += units
+      :wait_until(wake) => return Round { granted, wake }
+      :never_granted | :invalid | :clock_went_backwards => return Round { granted, wake: none }
+    }
+  }
+}
+
+// Whether the bucket holds less than `least`, and still would a tick before `wake`.
+spec fn is_parked(bucket: Bucket, least: u32, wake: u64?) -> Bool {
+  needed = least * bucket.ticks_per_second
+  reading = wake else return bucket.credit < needed
+  reading > bucket.last_reading
+    and bucket.credit + bucket.limits.calls_per_second * (reading - 1 - bucket.last_reading)
+      < needed
+}
+
 // ---- While an operator changes the limits ----
 
 pub data Request { least: u32, most: u32, reading: u64 }

@@ -125,3 +125,37 @@ test "with a burst of 1, a guest at exactly its rate is throttled even on a 3 GH
   expect count_served(edit single, 0, 10 * clock.frequency, readings) == 41
   expect count_served(edit double, 0, 10 * clock.frequency, readings) == 71
 }
+
+// The burst that README.md advises for a guest that's parked, on a timer up to `late` ticks late.
+fn advised_parked_burst(least: u32, rate: u32, clock: HostClock, late: u64) -> u32 {
+  least + u32(Int(rate * (clock.step + late)).ceil_div(Int(clock.frequency)))
+}
+
+test "README.md's bursts for a least of 50 and a timer that's 2 ms late are as it advises" {
+  cycles = HostClock { frequency: 3_000_000_000, step: 1 }
+  coarse = HostClock { frequency: 1_000_000_000, step: 4_000_000 }
+  expect advised_parked_burst(50, 1000, cycles, 6_000_000) == 53
+  expect advised_parked_burst(50, 1000, coarse, 2_000_000) == 56
+}
+
+test "the advised burst gives a parked guest its whole rate, on a timer that's always late" {
+  clock = HostClock { frequency: 3_000_000_000, step: 1 }
+  late: u64 = 6_000_000
+  var bucket = bucket_on(clock, 1000, advised_parked_burst(50, 1000, clock, late))
+  delays = List.filled(200, late)
+  expect count_granted_when_parked(edit bucket, 50, 50, 0, clock.step + late, delays) == 201 * 50
+  expect bucket.last_reading == 3_000_000 * (201 * 50 - 53) + late and bucket.available_calls() == 2
+}
+
+// A unit takes 3 1/3 ticks, so each wait is rounded up to 4.
+test "with a burst of just its least, a parked guest loses some of its rate on a punctual timer" {
+  (burst, earned) = each((u32(1), 25), (u32(2), 30))
+  var bucket = bucket_of(3, burst), granted: i128 = 0, now: u64 = 100
+  while now <= 200 {
+    round = ask_until_parked(edit bucket, 1, 1, now)
+    granted += round.granted
+    now = round.wake else panic("the least fits in the burst")
+  }
+
+  expect granted == burst + earned
+}
