@@ -234,9 +234,62 @@ spec fn is_parked(bucket: Bucket, least: u32, wake: u64?) -> Bool {
       < needed
 }
 
-// ---- While an operator changes the limits ----
-
 pub data Request { least: u32, most: u32, reading: u64 }
+
+// **Parked guest.** It loses nothing either if its requests differ, with no least above `largest`,
+// and its work takes time. Each request has to come less than `slack` after the last reading that
+// it was given, or by `start` before there is one, plus 1 / `calls_per_second` seconds for each
+// unit granted since. Returns none if one comes later.
+pub fn count_granted_when_working(
+  edit bucket: Bucket,
+  largest: u32,
+  start: u64,
+  slack: u64,
+  requests: [Request],
+) -> i128? {
+  require bucket.ticks_per_second > 0, bucket.last_reading <= start
+  require every request in requests { request.least <= largest and request.reading >= start }
+  require slack * bucket.limits.calls_per_second
+    <= (bucket.limits.burst - largest) * bucket.ticks_per_second
+
+  spec limits = old bucket.limits
+  spec saved = (old bucket).available_calls()
+
+  claim if result is some(granted) {
+    granted + bucket.available_calls()
+      >= saved
+        + limits.calls_per_second * (bucket.last_reading - start) / old bucket.ticks_per_second
+  }
+
+  (rate, frequency) = (bucket.limits.calls_per_second, bucket.ticks_per_second)
+
+  // The deadline is in a TimedCall's units, in which a tick is `rate`, and a unit of work
+  // `frequency`.
+  var granted: i128 = 0, deadline = i128(start) * rate
+  for request in requests {
+    invariant bucket.limits == limits and bucket.ticks_per_second == frequency
+    invariant if bucket.last_reading < start {
+      identical(bucket, old bucket) and granted == 0 and deadline == start * rate
+    } else {
+      (granted - saved) * frequency + bucket.credit >= rate * (bucket.last_reading - start)
+        and bucket.credit + deadline - rate * bucket.last_reading <= limits.burst * frequency
+    }
+
+    if i128(request.reading) * rate > deadline { return none }
+    match bucket.request(request.least, request.most, request.reading) {
+      :granted(units) => {
+        granted += units
+        deadline += i128(units) * frequency
+      }
+      :wait_until(wake) => deadline = (i128(wake) + slack - 1) * rate
+      :never_granted | :invalid | :clock_went_backwards => {}
+    }
+  }
+
+  granted
+}
+
+// ---- While an operator changes the limits ----
 
 // Something that reaches a vCPU's bucket, with its clock reading.
 pub type Event = call(u64) | request(Request) | change(Limits, u64)

@@ -159,3 +159,20 @@ test "with a burst of just its least, a parked guest loses some of its rate on a
 
   expect granted == burst + earned
 }
+
+// A unit takes 10 ticks to earn, and the burst of 6 is for a least of 4 and a slack of 20.
+test "a guest whose requests differ and whose work takes time loses nothing, unless it's late" {
+  requests: List<Request> = [
+    Request { least: 4, most: 4, reading: 100 },
+    Request { least: 2, most: 9, reading: 110 },  // It's granted 3.
+    Request { least: 4, most: 6, reading: 115 },  // It must wait until 150.
+    Request { least: 1, most: 1, reading: 169 },
+    Request { least: 4, most: 6, reading: 179 },  // It's granted 5.
+  ]
+
+  var bucket = bucket_of(1, 6), late = bucket_of(1, 6)
+  expect count_granted_when_working(edit bucket, 4, 100, 20, requests) == 6 + 7
+
+  late_requests = requests[..4] + [Request { least: 4, most: 6, reading: 180 }]
+  expect count_granted_when_working(edit late, 4, 100, 20, late_requests) is none
+}
