@@ -24,6 +24,9 @@ static void bad_input_is_answered_and_changes_nothing(void) {
   assert(limiter_Bucket_decide(&bucket, 6) == limiter_Verdict_clock_went_backwards);
   assert(limiter_Bucket_set_limits(&bucket, &blocked, 6) ==
          limiter_LimitsChange_clock_went_backwards);
+  assert(limiter_Bucket_request(&bucket, 0, 0, 6).kind == limiter_Answer_clock_went_backwards);
+  assert(limiter_Bucket_request(&bucket, 0, 1, 8).kind == limiter_Answer_invalid);
+  assert(limiter_Bucket_request(&bucket, 2, 1, 8).kind == limiter_Answer_invalid);
   assert(memcmp(&bucket, &before, sizeof bucket) == 0);
   assert(limiter_Bucket_decide(&bucket, 7) == limiter_Verdict_serve);
 }
@@ -35,9 +38,11 @@ static void a_bucket_of_zero_bytes_serves_nothing(void) {
   assert(limiter_Bucket_decide(&bucket, 0) == limiter_Verdict_throttle);
   assert(limiter_Bucket_available_calls(&bucket) == 0);
   assert(limiter_Bucket_decide(&bucket, SECOND) == limiter_Verdict_throttle);
+  assert(limiter_Bucket_request(&bucket, 1, 1, SECOND).kind == limiter_Answer_never_granted);
 
   limiter_Limits generous = {.calls_per_second = UINT32_MAX, .burst = UINT32_MAX};
   assert(limiter_Bucket_set_limits(&bucket, &generous, SECOND) == limiter_LimitsChange_applied);
+  assert(limiter_Bucket_request(&bucket, 1, 1, 2 * SECOND).kind == limiter_Answer_never_granted);
   assert(limiter_Bucket_decide(&bucket, UINT64_MAX) == limiter_Verdict_throttle);
   assert(limiter_Bucket_available_calls(&bucket) == 0);
 }
@@ -54,6 +59,23 @@ static void the_largest_numbers_stay_under_the_cap(void) {
     assert(limiter_Bucket_available_calls(&bucket) == UINT32_MAX - 1);
     assert(limiter_Bucket_decide(&bucket, 0) == limiter_Verdict_clock_went_backwards);
   }
+}
+
+static void the_largest_request_waits_for_the_largest_reading(void) {
+  limiter_Limits limits = {.calls_per_second = UINT32_MAX, .burst = UINT32_MAX};
+  limiter_Bucket bucket = bucket_of(limits, UINT64_MAX), later = bucket;
+
+  limiter_Answer answer = limiter_Bucket_request(&bucket, UINT32_MAX, UINT32_MAX, 0);
+  assert(answer.kind == limiter_Answer_granted && answer.granted == UINT32_MAX);
+  answer = limiter_Bucket_request(&bucket, UINT32_MAX, UINT32_MAX, 0);
+  assert(answer.kind == limiter_Answer_wait_until && answer.wait_until == UINT64_MAX);
+  answer = limiter_Bucket_request(&bucket, UINT32_MAX, UINT32_MAX, UINT64_MAX);
+  assert(answer.kind == limiter_Answer_granted && answer.granted == UINT32_MAX);
+
+  answer = limiter_Bucket_request(&later, UINT32_MAX, UINT32_MAX, 1);
+  assert(answer.kind == limiter_Answer_granted && answer.granted == UINT32_MAX);
+  answer = limiter_Bucket_request(&later, UINT32_MAX, UINT32_MAX, 1);
+  assert(answer.kind == limiter_Answer_never_granted);
 }
 
 // A bucket that keeps whole calls apart from its progress toward the next one, and so shares no
@@ -84,6 +106,37 @@ static limiter_Verdict model_decide(struct model *model, uint64_t now) {
   if (model->calls == 0) return limiter_Verdict_throttle;
   model->calls--;
   return limiter_Verdict_serve;
+}
+
+// Whether the model, left alone, would hold `units` at `now`.
+static bool model_would_hold(struct model model, uint32_t units, uint64_t now) {
+  return model_advance(&model, now) && model.calls >= units;
+}
+
+// The model doesn't work out a wait. It checks the reading that was given, and the one before.
+static void model_check_request(struct model *model, uint32_t least, uint32_t most, uint64_t now,
+                                limiter_Answer answer) {
+  if (now < model->clock) {
+    assert(answer.kind == limiter_Answer_clock_went_backwards);
+    return;
+  }
+  if (least == 0 || least > most) {
+    assert(answer.kind == limiter_Answer_invalid);
+    return;
+  }
+
+  model_advance(model, now);
+  if (model->calls >= least) {
+    assert(answer.kind == limiter_Answer_granted);
+    assert(answer.granted == (model->calls < most ? model->calls : most));
+    model->calls -= answer.granted;
+  } else if (model_would_hold(*model, least, UINT64_MAX)) {
+    assert(answer.kind == limiter_Answer_wait_until);
+    assert(model_would_hold(*model, least, answer.wait_until));
+    assert(!model_would_hold(*model, least, answer.wait_until - 1));
+  } else {
+    assert(answer.kind == limiter_Answer_never_granted);
+  }
 }
 
 static limiter_LimitsChange model_set_limits(struct model *model, limiter_Limits limits,
@@ -119,8 +172,8 @@ static limiter_Limits random_limits(void) {
 // The proofs stop at the source, and the model in limiter.tests only has small numbers. This takes
 // the machine code's 128-bit arithmetic through its carries.
 static void the_machine_code_agrees_with_a_model_at_every_size(void) {
-  unsigned verdicts[3] = {0};
-  for (int run = 0; run < 100000; run++) {
+  unsigned verdicts[3] = {0}, answers[5] = {0};
+  for (int run = 0; run < 200000; run++) {
     struct model model = {.limits = random_limits()};
     while (model.frequency == 0) model.frequency = random_number(64);
     model.calls = model.limits.burst;
@@ -135,6 +188,12 @@ static void the_machine_code_agrees_with_a_model_at_every_size(void) {
         limiter_Limits limits = random_limits();
         assert(limiter_Bucket_set_limits(&bucket, &limits, now) ==
                model_set_limits(&model, limits, now));
+      } else if (random_bits() % 2 == 0) {
+        uint32_t least = random_number(32);
+        uint32_t most = random_bits() % 4 == 0 ? least : random_number(32);
+        limiter_Answer answer = limiter_Bucket_request(&bucket, least, most, now);
+        model_check_request(&model, least, most, now, answer);
+        answers[answer.kind]++;
       } else {
         limiter_Verdict verdict = model_decide(&model, now);
         assert(limiter_Bucket_decide(&bucket, now) == verdict);
@@ -145,6 +204,7 @@ static void the_machine_code_agrees_with_a_model_at_every_size(void) {
   }
 
   for (int verdict = 0; verdict < 3; verdict++) assert(verdicts[verdict] > 100000);
+  for (int kind = 0; kind < 5; kind++) assert(answers[kind] > 50000);
 }
 
 struct vcpu {
@@ -183,6 +243,7 @@ int main(void) {
   bad_input_is_answered_and_changes_nothing();
   a_bucket_of_zero_bytes_serves_nothing();
   the_largest_numbers_stay_under_the_cap();
+  the_largest_request_waits_for_the_largest_reading();
   the_machine_code_agrees_with_a_model_at_every_size();
   vcpus_on_their_own_threads_each_get_exactly_their_share();
 }
