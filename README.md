@@ -3,7 +3,7 @@
 A library that a hypervisor written in C calls before it serves each hypercall, so that one noisy guest can't starve the rest. Each vCPU has a token bucket that refills at its rate, up to its burst cap. A decision takes a few nanoseconds, however long the vCPU was idle, and the library needs no heap and no C library.
 
 ## Build it, and run the demo
-The demo, hosts/c/demo.c, simulates a busy guest and a quiet one.
+The demo, hosts/c/demo.c, simulates a busy guest, a quiet one, and a batching one that's parked between pieces.
 
 ```sh
 stet release limiter.stet --lib c --freestanding -o dist/c

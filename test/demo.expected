@@ -12,3 +12,7 @@ A second after the busy guest is cut to 100 calls a second
   quiet  served   50  throttled     0  refused 0  credit 199
 A reading one tick earlier than the last
   quiet  served    0  throttled     0  refused 1  credit 199
+A second of batches of 512, in pieces of 50 or more, parked in between
+  batch  units  1174  requests     44  waits 22
+Next second, with the batching guest's burst spent
+  batch  units  1024  requests     44  waits 22

@@ -1,4 +1,4 @@
-// A pretend hypervisor with a busy guest and a quiet one, which have the same limits.
+// A pretend hypervisor with a busy guest, a quiet one and a batching one, which have the same limits.
 
 #include "limiter.h"
 #include <inttypes.h>
@@ -18,10 +18,10 @@ struct vcpu {
 static struct vcpu busy = {.name = "busy", .ticks_between_calls = SECOND / 100000};
 static struct vcpu quiet = {.name = "quiet", .ticks_between_calls = SECOND / 50};
 
-static void start(struct vcpu *vcpu, limiter_Limits limits, uint64_t now) {
+static limiter_Bucket new_bucket(limiter_Limits limits, uint64_t now) {
   limiter_BucketOrNone made = limiter_Bucket_new(&limits, SECOND, now);
   if (!made.is_some) abort();  // Only a clock frequency of 0 is refused.
-  vcpu->bucket = made.value;
+  return made.value;
 }
 
 static void on_hypercall(struct vcpu *vcpu, uint64_t now) {
@@ -54,11 +54,47 @@ static uint64_t run_second(const char *title, uint64_t from) {
   return from + SECOND;
 }
 
+#define BATCH 512  // The batching guest's entries in each hypercall, which cost a unit each.
+#define PIECE 50   // The fewest of them that are worth doing at a time.
+
+// It starts its next batch as soon as one is done, so it only stops when it's parked.
+static struct {
+  limiter_Bucket bucket;
+  uint32_t entries_left;
+  uint64_t wake_at;
+} batcher;
+
+// Runs the batching guest up to and including the reading `end`.
+static void run_batches(const char *title, uint64_t end) {
+  unsigned units = 0, requests = 0, waits = 0;
+  while (batcher.wake_at <= end) {
+    if (batcher.entries_left == 0) batcher.entries_left = BATCH;
+    uint32_t most = batcher.entries_left, least = most < PIECE ? most : PIECE;
+
+    limiter_Answer answer = limiter_Bucket_request(&batcher.bucket, least, most, batcher.wake_at);
+    requests++;
+    switch (answer.kind) {
+      case limiter_Answer_granted:
+        batcher.entries_left -= answer.granted;
+        units += answer.granted;
+        break;
+      case limiter_Answer_wait_until:
+        batcher.wake_at = answer.wait_until;
+        waits++;
+        break;
+      default: abort();  // A piece fits in the burst, and this clock is true.
+    }
+  }
+
+  puts(title);
+  printf("  batch  units  %4u  requests  %5u  waits %2u\n", units, requests, waits);
+}
+
 int main(void) {
   uint64_t now = 0;
   limiter_Limits limits = {.calls_per_second = 1000, .burst = 200};
-  start(&busy, limits, now);
-  start(&quiet, limits, now);
+  busy.bucket = new_bucket(limits, now);
+  quiet.bucket = new_bucket(limits, now);
 
   now = run_second("First second, at 1000 calls a second with a burst of 200", now);
   now = run_second("Next second, with the busy guest's burst spent", now);
@@ -73,4 +109,10 @@ int main(void) {
   puts("A reading one tick earlier than the last");
   on_hypercall(&quiet, now - 1);
   report(&quiet);
+
+  batcher.bucket = new_bucket(limits, now);
+  batcher.wake_at = now;
+  run_batches("A second of batches of 512, in pieces of 50 or more, parked in between",
+              now + SECOND);
+  run_batches("Next second, with the batching guest's burst spent", now + 2 * SECOND);
 }
