@@ -18,6 +18,3 @@ None. The owner settled the last five as the program behaves, and README.md give
 - A reading equal to the last one is accepted, and earns nothing.
 - A throttled hypercall costs no credit, but its reading counts as the last one.
 - Changing the limits counts as a reading too, so it's refused if its reading is earlier than the last one.
-- A request names the least and the most units that it will take. Its answer is the first that applies: the clock went backwards, invalid (the least is 0 or above the most), granted, wait until a reading, or never.
-- A grant is the most, or the whole units in credit if those are fewer. Exactly that is charged, and any fraction is kept.
-- An invalid request changes nothing, not even the last reading. Wait and never cost nothing and reserve nothing, but their reading counts as the last one.

@@ -1,6 +1,6 @@
 # Per-vCPU hypercall limiter
 
-A library that a hypervisor written in C calls before it serves each hypercall, so that one noisy guest can't starve the rest. Each vCPU has a token bucket that refills at its rate, up to its burst cap. A decision takes a few nanoseconds, however long the vCPU was idle, and the library needs no heap and no C library.
+A library that a hypervisor written in C calls before it serves each hypercall, so that one noisy guest can't starve the rest. Each vCPU has a token bucket that refills at its rate, up to its burst cap. A batch can be charged by its size, and a vCPU that has to wait is told until when. A decision takes a few nanoseconds, however long the vCPU was idle, and the library needs no heap and no C library.
 
 ## Build it, and run the demo
 The demo, hosts/c/demo.c, simulates a busy guest, a quiet one, and a batching one that's parked between pieces.
@@ -27,6 +27,8 @@ In a hypervisor, compile limiter_rt.c with `-ffreestanding`. If you build for x8
 
 struct vcpu { limiter_Bucket bucket; };
 
+void report_clock_fault(struct vcpu *vcpu);  // The hypervisor provides this.
+
 bool start_vcpu(struct vcpu *vcpu, uint64_t ticks_per_second, uint64_t now) {
   limiter_Limits limits = {.calls_per_second = 1000, .burst = 200};
   limiter_BucketOrNone made = limiter_Bucket_new(&limits, ticks_per_second, now);
@@ -35,7 +37,9 @@ bool start_vcpu(struct vcpu *vcpu, uint64_t ticks_per_second, uint64_t now) {
 }
 
 bool may_serve(struct vcpu *vcpu, uint64_t now) {
-  return limiter_Bucket_decide(&vcpu->bucket, now) == limiter_Verdict_serve;
+  limiter_Verdict verdict = limiter_Bucket_decide(&vcpu->bucket, now);
+  if (verdict == limiter_Verdict_clock_went_backwards) report_clock_fault(vcpu);
+  return verdict == limiter_Verdict_serve;
 }
 ```
 
@@ -43,6 +47,7 @@ bool may_serve(struct vcpu *vcpu, uint64_t now) {
 |-|-|
 | `new(&limits, ticks_per_second, now)` | Makes a full bucket. It's none only if `ticks_per_second` is 0. |
 | `decide(&bucket, now)` | Returns `serve`, which costs one call's credit, `throttle` or `clock_went_backwards`. |
+| `request(&bucket, least, most, now)` | Charges a hypercall by its cost, or says when to come back. See the next section. |
 | `set_limits(&bucket, &limits, now)` | Returns `applied` or `clock_went_backwards`. Time up to `now` earns at the old limits. Credit over a lowered cap is dropped, and a raised cap has to be earned. |
 | `available_calls(&bucket)` | Returns the whole calls in credit, as of the last reading. |
 
@@ -55,7 +60,53 @@ bool may_serve(struct vcpu *vcpu, uint64_t now) {
 - Use a bucket from one thread at a time. If an operator's thread calls `set_limits`, lock that vCPU's bucket, and read the clock inside the lock. Different vCPUs need no lock between them.
 - The last reading is each vCPU's own, so a reading that's earlier than another vCPU's is accepted.
 - A vCPU's readings have to come from one clock that doesn't wrap, even if it moves between processors. If the clock is reset, make a new bucket.
-- One false reading far in the future is accepted and refills the bucket, as a long idle would. Every true one after it is then refused, by `set_limits` too. The example above would take that for throttling. So report `clock_went_backwards`, and make a new bucket if it goes on.
+- One false reading far in the future is accepted and refills the bucket, as a long idle would. Every true one after it is then refused, by `set_limits` too. So report `clock_went_backwards`, as the examples do, and make a new bucket if it goes on.
+
+## Charge by cost, and park a vCPU
+A *unit* is what an ordinary hypercall costs, and comes from the same credit. A request names the least and the most units that it will take, both 32-bit numbers. They're equal for work that can't be split. For a batch that can be continued later, the least is the smallest piece worth doing. The answer's `kind` is the first of these that applies:
+
+| `limiter_Answer_…` | When | What changes |
+|-|-|-|
+| `clock_went_backwards` | `now` is earlier than the last reading. | Nothing. |
+| `invalid` | The least is 0, or above the most. | Nothing, not even the last reading. |
+| `granted` | The credit covers the least. `.granted` is the most, or the whole units in credit if those are fewer. | Exactly that is charged, and any fraction is kept. |
+| `wait_until` | `.wait_until` is the earliest reading at which it would be granted, if nothing is charged and the limits don't change meanwhile. | `now` becomes the last reading. Nothing is charged or reserved. |
+| `never_granted` | There's no such 64-bit reading, as when the least is above the burst, the rate is 0 or the bucket is a cleared one. | The same. |
+
+```c
+// The hypervisor provides these too.
+void park_until(struct vcpu *vcpu, uint64_t reading);  // Stops the vCPU, and sets a timer to wake it.
+void wake(struct vcpu *vcpu);  // If it's parked, cancels its timer and has it ask again.
+void fail_hypercall(struct vcpu *vcpu);  // Returns an error to the guest.
+
+// Returns how many of a batch's entries to do now, at a unit each. Call it again for the rest, at
+// once after a grant, or when the vCPU is woken.
+uint32_t entries_to_do(struct vcpu *vcpu, uint32_t entries_left, uint64_t now) {
+  uint32_t least = entries_left < 50 ? entries_left : 50;  // The last piece may be smaller.
+  limiter_Answer answer = limiter_Bucket_request(&vcpu->bucket, least, entries_left, now);
+  switch (answer.kind) {
+    case limiter_Answer_granted: return answer.granted;
+    case limiter_Answer_wait_until: park_until(vcpu, answer.wait_until); break;
+    case limiter_Answer_never_granted:
+    case limiter_Answer_invalid: fail_hypercall(vcpu); break;
+    case limiter_Answer_clock_went_backwards: report_clock_fault(vcpu); break;
+  }
+  return 0;
+}
+
+void change_limits(struct vcpu *vcpu, limiter_Limits limits, uint64_t now) {
+  if (limiter_Bucket_set_limits(&vcpu->bucket, &limits, now) == limiter_LimitsChange_applied) {
+    wake(vcpu);  // Its timer was set for the old limits.
+  } else {
+    report_clock_fault(vcpu);
+  }
+}
+```
+
+- **Set the burst to at least the largest least, plus what the rate earns in one step of the clock and the timer's lateness together,** rounded up. Otherwise the bucket can fill while the vCPU is parked, and it gets less than its rate. Lateness is the longest that a vCPU takes to ask again, once the clock shows the reading that it was given. For a least of 50, at 1000 a second, with a timer up to 2 ms late, that's a burst of 53 on a cycle counter, and 56 on a nanosecond clock that moves every 4 ms. If the advice for ordinary hypercalls gives more, use that.
+- **After a change of limits, wake a parked vCPU to ask again.** Its reading may now be too early or too late, or the answer may be never. The same goes for a new bucket. Ask and park under the same lock as `set_limits` and the waking, or a change that comes between the two is missed.
+- A woken vCPU always has to ask again, since nothing was reserved for it. If it's woken too soon, it's given the same reading.
+- Invalid, wait and never cost nothing, so a guest can repeat them as freely as throttled calls. Do none of the work before it's granted.
 
 ## What's proved
 These hold for a bucket that `new` made, with any limits, frequency and readings. Time is as the readings show it, except under "In true time". The laws about runs of calls are in proved.stet.

@@ -4,17 +4,58 @@
 #include <assert.h>
 
 #define SECOND UINT64_C(3000000000)
+#define MILLISECOND (SECOND / 1000)
 
-int main(void) {
+// What the example has asked of the hypervisor.
+static struct { unsigned clock_faults, parks, wakes, failures; uint64_t timer; } seen;
+
+#define UNUSED __attribute__((unused))
+void report_clock_fault(UNUSED struct vcpu *vcpu) { seen.clock_faults++; }
+void park_until(UNUSED struct vcpu *vcpu, uint64_t reading) { seen.parks++, seen.timer = reading; }
+void wake(UNUSED struct vcpu *vcpu) { seen.wakes++; }
+void fail_hypercall(UNUSED struct vcpu *vcpu) { seen.failures++; }
+
+static void ordinary_hypercalls_are_rationed(void) {
   struct vcpu vcpu = {0};
   assert(!start_vcpu(&vcpu, 0, SECOND));
   assert(!may_serve(&vcpu, SECOND));
 
   assert(start_vcpu(&vcpu, SECOND, SECOND));
-  assert(!may_serve(&vcpu, SECOND - 1));
+  assert(!may_serve(&vcpu, SECOND - 1) && seen.clock_faults == 1);
   for (int i = 0; i < 200; i++) assert(may_serve(&vcpu, SECOND));
   assert(!may_serve(&vcpu, SECOND));
   assert(!may_serve(&vcpu, SECOND + SECOND / 1000 - 1));
   assert(may_serve(&vcpu, SECOND + SECOND / 1000));
+  assert(seen.clock_faults == 1);
+}
+
+static void a_batching_vcpu_is_parked_and_woken(void) {
+  struct vcpu vcpu;
+  seen.clock_faults = 0;
+  assert(start_vcpu(&vcpu, SECOND, 0));
+  assert(entries_to_do(&vcpu, 257, 0) == 200);
+  assert(entries_to_do(&vcpu, 57, 0) == 0 && seen.parks == 1 && seen.timer == 50 * MILLISECOND);
+  assert(entries_to_do(&vcpu, 57, seen.timer) == 50);
+  assert(entries_to_do(&vcpu, 7, seen.timer) == 0 && seen.timer == 57 * MILLISECOND);
+
+  // A backwards clock is reported, and parks or wakes nobody.
+  limiter_Limits faster = {.calls_per_second = 7000, .burst = 49};
+  assert(entries_to_do(&vcpu, 7, 0) == 0 && seen.clock_faults == 1 && seen.parks == 2);
+  change_limits(&vcpu, faster, 0);
+  assert(seen.clock_faults == 2 && seen.wakes == 0);
+
+  change_limits(&vcpu, faster, 50 * MILLISECOND);
+  assert(seen.wakes == 1);
+  assert(entries_to_do(&vcpu, 7, 50 * MILLISECOND) == 0 && seen.timer == 51 * MILLISECOND);
+  assert(entries_to_do(&vcpu, 7, seen.timer) == 7 && seen.failures == 0);
+
+  // An empty batch, and a piece that's larger than the burst.
+  assert(entries_to_do(&vcpu, 0, SECOND) == 0 && entries_to_do(&vcpu, 512, SECOND) == 0);
+  assert(seen.failures == 2 && seen.parks == 3 && seen.clock_faults == 2);
+}
+
+int main(void) {
+  ordinary_hypercalls_are_rationed();
+  a_batching_vcpu_is_parked_and_woken();
   return 0;
 }
