@@ -21,6 +21,10 @@ First second, at 1000 calls a second with a burst of 200
 
 In a hypervisor, compile limiter_rt.c with `-ffreestanding`. If you build for x86-64 without SSE, add `'-D__builtin_ia32_stmxcsr()=0'` wherever the header is included. The header names that builtin, though this library never uses it.
 
+**Stack.** On x86-64, a call needs at most 192 bytes for the library's own frames, and 112 if it isn't `request`. Add what your own C takes, with the header's inline wrappers, and any interrupt handlers. The library doesn't recurse, so no input needs more. The header gives that figure as `limiter_stet_own_stack`. Its `limiter_stet_stack`, 73,728 bytes, is the same with a wide margin: leave that much if you can, since a release's checks assume it. On a small kernel stack, budget from the first, and check it in your own build's header. Nothing checks the stack at run time.
+
+**Indirect branch tracking.** As the header warns, the archive has no IBT note, so a hypervisor that links it loses indirect branch tracking. It can keep its shadow stack, if all of its C is compiled with `-fcf-protection`, including limiter_rt.c.
+
 ## Use it
 ```c
 #include "limiter.h"
@@ -149,7 +153,7 @@ test/hosts.sh calls the built library from C, and checks that:
 - vCPUs on separate threads each get exactly their share
 - the demo prints what it should, and the library needs no outside symbol.
 
-test/release.sh runs this page's commands and its C example, and checks that the released header lists no claim as unproved. On x86-64, it also runs the example built without SSE, and checks that the library's machine code names no vector or x87 register.
+test/release.sh runs this page's commands and its C example, and checks that the released header lists no claim as unproved. On x86-64, it also runs the example built without SSE, and checks that the library's machine code names no vector or x87 register, and that this page gives the header's stack sizes and its warning.
 
 ## What's checked at run time, and what isn't
 The header's `set_limits` stops the process if its `limits` pointer points into the bucket, which takes a cast. Nothing checks that the hypervisor passes valid pointers, a valid bucket or true readings, or that it obeys the verdict. The library hasn't been run inside a real hypervisor.

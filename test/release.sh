@@ -39,6 +39,14 @@ if [ "$(uname -m)" = x86_64 ]; then
   objdump -d dist/c/liblimiter.a >archive.txt
   grep -q Bucket_decide archive.txt
   if grep -E '%([xyz]?mm[0-9]|st)' archive.txt; then exit 1; fi
+
+  # README.md gives the header's stack sizes, and its warning.
+  defined() { sed -n "s/^#define $1 //p" dist/c/limiter.h; }
+  others=$(sed -n '/Bucket.request/d; s/.*frames take about \([0-9]*\) .*/\1/p' dist/c/limiter.h | sort -n | tail -n 1)
+  grep -q "at most $(defined limiter_stet_own_stack) bytes .*, and $others if it isn't" README.md
+  tr -d , <README.md | grep -q "limiter_stet_stack\` $(defined limiter_stet_stack) bytes"
+  grep -q 'no IBT note' dist/c/limiter.h
+  grep -q 'no IBT note' README.md
 fi
 
 # The header is what they read, so it mustn't list any claim as unproved.
