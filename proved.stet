@@ -174,7 +174,6 @@ pub fn count_granted_when_parked(
   var round = ask_until_parked(edit bucket, least, most, start)
   var granted = round.granted
   for delay in delays {
-    invariant bucket.limits == limits and bucket.ticks_per_second == frequency
     invariant bucket.last_reading >= start and is_parked(bucket, least, round.wake)
     invariant (granted - saved) * frequency + bucket.credit
       >= limits.calls_per_second * (bucket.last_reading - start)
