@@ -107,7 +107,7 @@ void change_limits(struct vcpu *vcpu, limiter_Limits limits, uint64_t now) {
 }
 ```
 
-- **Set the burst to at least the largest least, plus what the rate earns in one step of the clock and the timer's lateness together,** rounded up. Otherwise the bucket can fill while the vCPU is parked, and it gets less than its rate. Lateness is the longest that a vCPU takes to ask again, once the clock shows the reading that it was given. For a least of 50, at 1000 a second, with a timer up to 2 ms late, that's a burst of 53 on a cycle counter, and 56 on a nanosecond clock that moves every 4 ms. If the advice for ordinary hypercalls gives more, use that.
+- **Set the burst to at least the largest least, plus what the rate earns in one step of the clock and the timer's lateness together,** rounded up. Otherwise the bucket can fill while the vCPU is parked, and it gets less than its rate. Lateness is the longest that a vCPU takes to ask again, once the clock has reached the reading that it was given. For a least of 50, at 1000 a second, with a timer up to 2 ms late, that's a burst of 53 on a cycle counter, and 56 on a nanosecond clock that moves every 4 ms. If the advice for ordinary hypercalls gives more, use that.
 - **After a change of limits, wake a parked vCPU to ask again.** Its reading may now be too early or too late, or the answer may be never. The same goes for a new bucket. Ask and park under the same lock as `set_limits` and the waking, or a change that comes between the two is missed.
 - A woken vCPU always has to ask again, since nothing was reserved for it. If it's woken too soon, it's given the same reading.
 - Invalid, wait and never cost nothing, so a guest can repeat them as freely as throttled calls. Do none of the work before it's granted.
@@ -138,7 +138,7 @@ These hold for a bucket that `new` made, with any limits, frequency and readings
 - Its burst is at least 2, and its calls are never more than 1/rate seconds apart.
 - It calls until it's throttled, and always comes back before its rate has earned more than its burst less 1. Then it also gets all the calls that it had in credit.
 
-**A parked guest,** while its limits aren't changed and its burst is as advised, loses none of its rate. What it's been granted and what's still in its bucket add up to at least the units that it had in credit, plus every whole unit earned from its first request to its last, if either of these holds:
+**A parked guest,** while its limits aren't changed and its burst is as advised, loses none of its rate. What it's been granted and what's still in its bucket add up to at least the units that it had in credit, plus every whole unit earned from its first request to its last valid one, if either of these holds:
 - It repeats one request until it must wait, each time at a single reading, and comes back at the reading that it was given, or less than a step and the timer's lateness after. Then what's still in its bucket is less than its least.
 - Its requests differ, or its work takes time, but each comes less than a step and the timer's lateness after the last reading that it was given, plus 1/rate seconds for each unit granted since. Until it's first told to wait, it only has those 1/rate seconds.
 
