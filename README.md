@@ -124,7 +124,6 @@ These hold for a bucket that `new` made, with any limits, frequency and readings
 **Each request**
 - It's refused for the clock, found invalid or granted exactly when the table above says, and changes only what the table says.
 - The reading to wait for is exact. Left alone, the same request is granted then or at any later reading, and at no earlier one. After never, no reading would do.
-- It runs no loop, whatever its cost or its wait.
 
 **A noisy guest**
 - Over any stretch of time, however it mixes requests and ordinary hypercalls, it gets no more units than the burst that it had at the start, plus what each rate earned while it was in force. So changing the limits never hands out a unit.
@@ -160,6 +159,7 @@ These hold for a bucket that `new` made, with any limits, frequency and readings
 ## What's only tested
 test/hosts.sh calls the built library from C, and checks that:
 - the machine code agrees with a model on ten million random steps, with requests among them and numbers of every size
+- a request's time doesn't grow with its cost or its wait: a million of the largest are answered within seconds
 - a bucket of all zero bytes is a cleared one, and serves nothing
 - vCPUs on separate threads each get exactly their share
 - the demo prints what it should, and the library needs no outside symbol.

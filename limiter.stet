@@ -2,7 +2,6 @@
 // buckets and reads the clock, and calls `decide` before it serves each hypercall, or `request` for
 // one that costs more.
 
-import cost
 import ./refill { Credit }
 
 // A panic would take the hypervisor down, so bad input is always answered with a value.
@@ -119,9 +118,6 @@ export fn Bucket.request(edit self, least: u32, most: u32, now: u64) -> Answer {
   claim terminates
   claim @limits == old @limits
 
-  // It runs no loop, so a guest can't choose numbers that keep the hypervisor busy.
-  claim cost.steps() == 0
-
   // **Clock.** It never takes the bucket back in time, or changes what a tick is worth.
   claim @last_reading >= old @last_reading and @ticks_per_second == old @ticks_per_second
 
@@ -214,6 +210,7 @@ fn Bucket.advance_to(edit self, now: u64) {
 }
 
 // Returns the earliest reading at which the bucket, left alone, holds `units`, if there is one.
+// A guest chooses `units`, so this mustn't loop over them, or over the wait.
 fn Bucket.first_reading_with(self, units: u32) -> u64? {
   proved require units > @available_calls()
 

@@ -1,4 +1,4 @@
-// A pretend hypervisor with a busy guest, a quiet one and a batching one, which have the same limits.
+// A pretend hypervisor with busy, quiet and batching guests, which have the same limits.
 
 #include "limiter.h"
 #include <inttypes.h>

@@ -4,6 +4,7 @@
 #include <assert.h>
 #include <pthread.h>
 #include <string.h>
+#include <time.h>
 
 #define SECOND UINT64_C(3000000000)
 
@@ -76,6 +77,18 @@ static void the_largest_request_waits_for_the_largest_reading(void) {
   assert(answer.kind == limiter_Answer_granted && answer.granted == UINT32_MAX);
   answer = limiter_Bucket_request(&later, UINT32_MAX, UINT32_MAX, 1);
   assert(answer.kind == limiter_Answer_never_granted);
+}
+
+// These take about 15 ns each. A loop over the units or the ticks would take seconds for each one.
+static void the_largest_requests_are_answered_at_once(void) {
+  limiter_Limits limits = {.calls_per_second = UINT32_MAX, .burst = UINT32_MAX};
+  clock_t start = clock();
+  for (int i = 0; i < 500000; i++) {
+    limiter_Bucket bucket = bucket_of(limits, UINT64_MAX);
+    assert(limiter_Bucket_request(&bucket, 1, UINT32_MAX, 0).granted == UINT32_MAX);
+    assert(limiter_Bucket_request(&bucket, UINT32_MAX, UINT32_MAX, 0).wait_until == UINT64_MAX);
+    if (i % 1000 == 0) assert(clock() - start < 10 * CLOCKS_PER_SEC);
+  }
 }
 
 // A bucket that keeps whole calls apart from its progress toward the next one, and so shares no
@@ -244,6 +257,7 @@ int main(void) {
   a_bucket_of_zero_bytes_serves_nothing();
   the_largest_numbers_stay_under_the_cap();
   the_largest_request_waits_for_the_largest_reading();
+  the_largest_requests_are_answered_at_once();
   the_machine_code_agrees_with_a_model_at_every_size();
   vcpus_on_their_own_threads_each_get_exactly_their_share();
 }
