@@ -1,20 +1,26 @@
 # Notes
 
 ## Open questions about the spec
-None. The owner settled the last five as the program behaves, and README.md gives each limit.
+The ticket on giving back says that the units go back into the credit. Where that would break rule 1 or 5, the rule wins, and fewer come back. Are these as the owner wants?
+- **Units that don't fit under the cap are dropped,** as when the bucket refilled during the work. The bucket ends exactly full, so it loses its fraction. The answer is the rise in whole units available: with 45.5 in credit and a cap of 50, giving back 10 answers 5.
+- **Units that would have spilled earlier don't come back either.** If a bucket fills during the work, and is then spent by ordinary hypercalls or has its cap raised, giving back would hand the guest a second burst.
+- **No more comes back than requests were granted,** less what has come back already. The excess is ignored, and isn't an error. The bucket keeps one total, since giving back doesn't name its grant. So rule 5 relies on the hypervisor to give a true number, before that vCPU's next request.
 
 ## Rules that must always hold
 1. A vCPU's credit never exceeds its cap, however long it sat idle.
 2. Refilling an idle gap in one step gives the same credit as refilling one tick at a time.
 3. A clock reading earlier than the last one is refused as it arrives, and changes nothing.
-4. Deciding a hypercall or a request never allocates or frees memory, and never crashes or hangs the hypervisor. No request takes time in proportion to its cost or its wait.
-5. A noisy guest never gets more units than its cap plus what its rate has earned, however it mixes requests and ordinary hypercalls, which cost a unit each. That holds across changes of limits: the cap is the one that it started with, and each rate earns while it's in force.
+4. Deciding a hypercall or a request, or giving back, never allocates or frees memory, and never crashes or hangs the hypervisor. No request takes time in proportion to its cost or its wait.
+5. A noisy guest never gets more units than its cap plus what its rate has earned, however it mixes requests and ordinary hypercalls, which cost a unit each. That holds across changes of limits: the cap is the one that it started with, and each rate earns while it's in force. It holds over any stretch of time, and units that were granted in it and given back unused don't count.
 6. A guest that keeps to its rate, by leaving 1/rate seconds between ordinary hypercalls and making no requests, is never throttled unless its cap is 0. That's in time as the readings show it. In true time, it has to start with a full bucket, whose cap is at least 1 more than a step of the clock earns. A change of limits doesn't restart the pause: each rate counts while it's in force, and only time up to the end of a cap of 0 is lost.
 7. A busy guest gets its whole rate, if its cap leaves room for what's earned between its calls, and in a step of the clock (README.md says how much).
 8. The reading to wait for is exact: left alone, the same request is granted then or at any later reading, and at no earlier one. Never means that no reading would do.
-9. A guest that asks until it must wait, and comes back when it's told, loses none of its rate, if its burst is as README.md advises and its limits don't change.
+9. A guest that asks until it must wait, and comes back when it's told, loses none of its rate, if its burst is as README.md advises and its limits don't change. If its work stops early, it loses none by the units that it gives back.
+10. Giving back at the reading of the grant leaves the vCPU with exactly the credit that it would have if it had been granted only what it used.
+11. A hypervisor that gives nothing back gets the answers that it got before it could, and builds unchanged.
 
 ## Other rules
 - A reading equal to the last one is accepted, and earns nothing.
 - A throttled hypercall costs no credit, but its reading counts as the last one.
 - Changing the limits counts as a reading too, so it's refused if its reading is earlier than the last one.
+- Giving back counts as a reading too, even of 0 units. It keeps any fraction, and what comes back can be spent at once.
