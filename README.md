@@ -21,7 +21,7 @@ First second, at 1000 calls a second with a burst of 200
 
 In a hypervisor, compile limiter_rt.c with `-ffreestanding`. If you build for x86-64 without SSE, add `'-D__builtin_ia32_stmxcsr()=0'` wherever the header is included. The header names that builtin, though this library never uses it.
 
-**Stack.** On x86-64, a call needs at most 192 bytes for the library's own frames, and 112 if it isn't `request`. Add what your own C takes, with the header's inline wrappers, and any interrupt handlers. The library doesn't recurse, so no input needs more. The header gives that figure as `limiter_stet_own_stack`. Its `limiter_stet_stack`, 73,728 bytes, is the same with a wide margin: leave that much if you can, since a release's checks assume it. On a small kernel stack, budget from the first, and check it in your own build's header. Nothing checks the stack at run time.
+**Stack.** On x86-64, a call needs at most 176 bytes for the library's own frames, and 112 if it isn't `request` or `give_back`. Add what your own C takes, with the header's inline wrappers, and any interrupt handlers. The library doesn't recurse, so no input needs more. The header gives that figure as `limiter_stet_own_stack`. Its `limiter_stet_stack`, 73,728 bytes, is the same with a wide margin: leave that much if you can, since a release's checks assume it. On a small kernel stack, budget from the first, and check it in your own build's header. Nothing checks the stack at run time.
 
 **Indirect branch tracking.** As the header warns, the archive has no IBT note, so a hypervisor that links it loses indirect branch tracking. It can keep its shadow stack, if all of its C is compiled with `-fcf-protection`, including limiter_rt.c.
 

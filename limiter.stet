@@ -1,6 +1,6 @@
 // Rations a hypervisor's hypercalls, with a token bucket for each vCPU. The hypervisor keeps the
 // buckets and reads the clock, and calls `decide` before it serves each hypercall, or `request` for
-// one that costs more.
+// one that costs more. It calls `give_back` for the part of a grant that wasn't used.
 
 import ./refill { Credit }
 
@@ -37,6 +37,13 @@ pub type Answer =
   // The reading was earlier than this bucket's last one. Nothing has changed.
   | clock_went_backwards
 
+// The answer to giving back the unused part of a grant.
+pub type Refund =
+  // This many more whole units can now be spent, on top of what the time has earned.
+  | came_back(u32)
+  // The reading was earlier than this bucket's last one. Nothing has changed.
+  | clock_went_backwards
+
 pub type LimitsChange =
   | applied
   // The reading was earlier than this bucket's last one. The old limits still hold.
@@ -53,9 +60,16 @@ pub type Bucket {
   // A call costs `ticks_per_second` of this, and a tick earns `calls_per_second`. So the rate is
   // exact on any clock, with no division, and no fraction of a call is rounded away.
   pub readonly credit: Credit,
+  // The credit that can still be given back. It's what requests were charged, less what has come
+  // back, and less what would have spilled over the cap if it had stayed in the bucket. Without
+  // that, a guest could hold a grant while its bucket refilled, and then spend both at once.
+  pub readonly returnable: Credit = 0,
 }
   // **Cap.** Credit never exceeds the configured burst.
   claim @credit <= @limits.burst * @ticks_per_second
+
+  // **Cap.** Nor would it if everything that can be given back were.
+  claim @credit + @returnable <= @limits.burst * @ticks_per_second
 
 // Each method that edits a bucket repeats one Clock claim, since the C header would list a
 // `claim every method` as not proved. test/release.sh checks that no export leaves it out.
@@ -71,6 +85,7 @@ export fn Bucket.new(limits: Limits, ticks_per_second: u64, now: u64) -> Bucket?
       and bucket.ticks_per_second == ticks_per_second
       and bucket.last_reading == now
       and bucket.available_calls() == limits.burst
+      and bucket.returnable == 0
   }
 
   if ticks_per_second == 0 { return none }
@@ -97,6 +112,9 @@ export fn Bucket.decide(edit self, now: u64) -> Verdict {
       and @credit
         == (old self).ticked_credit(now) - if result is :serve { @ticks_per_second } else { 0 }
   }
+
+  // **Refund.** What an ordinary hypercall is charged can't be given back.
+  claim if now >= old @last_reading { @returnable == (old self).returnable_at(now) }
 
   // **Blocked.** Nothing is served on a burst of 0, or from a cleared bucket.
   claim if @limits.burst == 0 or @ticks_per_second == 0 { result is not :serve }
@@ -146,6 +164,13 @@ export fn Bucket.request(edit self, least: u32, most: u32, now: u64) -> Answer {
 
   claim if result is :wait_until(_) | :never_granted { @credit == (old self).ticked_credit(now) }
 
+  // **Refund.** All of a grant can be given back.
+  claim if result is not :clock_went_backwards | :invalid {
+    @returnable
+      == (old self).returnable_at(now)
+        + if result is :granted(units) { units * @ticks_per_second } else { 0 }
+  }
+
   // **Blocked.** It's no use waiting for more than the burst, or on a cleared bucket.
   claim if least > @limits.burst or @ticks_per_second == 0 {
     result is not :granted(_) | :wait_until(_)
@@ -161,8 +186,53 @@ export fn Bucket.request(edit self, least: u32, most: u32, now: u64) -> Answer {
     return :wait_until(reading)
   }
 
-  @credit -= i128(units) * @ticks_per_second
+  charge = i128(units) * @ticks_per_second
+  @credit -= charge
+  @returnable += charge
   :granted(units)
+}
+
+// Gives back the `unused` units of a grant, at the clock reading `now`. Call it once the work has
+// stopped, and before the next request. Fewer come back if they'd have spilled over the cap since
+// the grant, or if they were never granted.
+export fn Bucket.give_back(edit self, unused: u32, now: u64) -> Refund {
+  claim never allocates
+  claim never frees
+  claim terminates
+  claim @limits == old @limits
+
+  // **Clock.** It never takes the bucket back in time, or changes what a tick is worth.
+  claim @last_reading >= old @last_reading and @ticks_per_second == old @ticks_per_second
+
+  // **Clock.** An earlier reading is refused and changes nothing, and no other is refused.
+  claim (result is :clock_went_backwards) == (now < old @last_reading)
+  claim if now < old @last_reading { identical(self, old self) } else { @last_reading == now }
+
+  // **Refund.** Time earns as usual, and all that can come back does, but only once.
+  claim if now >= old @last_reading {
+    (ticked, returnable) = ((old self).ticked_credit(now), (old self).returnable_at(now))
+    @credit == ticked + min(unused * @ticks_per_second, returnable)
+      and @credit + @returnable == ticked + returnable
+  }
+
+  // **Refund.** The answer is the rise in whole units, which is never more than was given back.
+  claim if result is :came_back(units) {
+    units <= unused
+      and if @ticks_per_second == 0 {
+        units == 0
+      } else {
+        @available_calls() == (old self).ticked_credit(now) / @ticks_per_second + units
+      }
+  }
+
+  if now < @last_reading { return :clock_went_backwards }
+  @advance_to(now)
+
+  before = @available_calls()
+  refund = min(i128(unused) * @ticks_per_second, @returnable)
+  @returnable -= refund
+  @credit += refund
+  :came_back(@available_calls() - before)
 }
 
 // Changes the limits from the reading `now` on. The time before that is credited under the old
@@ -183,9 +253,18 @@ export fn Bucket.set_limits(edit self, limits: Limits, now: u64) -> LimitsChange
       and @credit == min((old self).ticked_credit(now), limits.burst * @ticks_per_second)
   }
 
+  // **Refund.** A lowered cap drops what could have been given back over it, and a raised one
+  // doesn't restore any.
+  claim if now >= old @last_reading {
+    @returnable == min((old self).returnable_at(now), limits.burst * @ticks_per_second - @credit)
+  }
+
   if now < @last_reading { return :clock_went_backwards }
   @advance_to(now)
-  @credit = min(@credit, cap(limits, @ticks_per_second))
+
+  full = cap(limits, @ticks_per_second)
+  @credit = min(@credit, full)
+  @returnable = min(@returnable, full - @credit)
   @limits = limits
   :applied
 }
@@ -207,6 +286,9 @@ fn Bucket.advance_to(edit self, now: u64) {
   full = cap(@limits, @ticks_per_second)
   @credit = refill.in_one_step(@credit, @limits.calls_per_second, full, now - @last_reading)
   @last_reading = now
+
+  // The test is only for speed. It spares a vCPU that makes no requests a nanosecond on each call.
+  if @returnable > 0 { @returnable = min(@returnable, full - @credit) }
 }
 
 // Returns the earliest reading at which the bucket, left alone, holds `units`, if there is one.
@@ -230,4 +312,11 @@ spec fn Bucket.ticked_credit(self, now: u64) -> Int {
 
   full = @limits.burst * @ticks_per_second
   refill.tick_by_tick(@credit, @limits.calls_per_second, full, now - @last_reading)
+}
+
+// What could be given back at `now`, once the refill has taken up room under the cap.
+spec fn Bucket.returnable_at(self, now: u64) -> Int {
+  require now >= @last_reading
+
+  min(@returnable, @limits.burst * @ticks_per_second - @ticked_credit(now))
 }

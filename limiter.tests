@@ -226,24 +226,149 @@ test "a guest that's parked until each reading it's given gets its burst and its
   expect (grants, waits, now) == (24, 21, 3_150_000_000)
 }
 
+test "the rest of a grant comes back when an entry fails, and can be spent at once" {
+  var bucket = bucket_on(1000, 100, 50)
+  expect bucket.request(8, 512, 0) == :granted(50)
+  expect bucket.give_back(47, 0) == :came_back(47) and bucket.available_calls() == 47
+  expect bucket.request(8, 509, 0) == :granted(47)
+}
+
+test "the time that the work took earns as usual, and giving back keeps its fraction" {
+  var bucket = bucket_on(1000, 100, 50)
+  expect bucket.request(40, 40, 0) == :granted(40)
+  expect bucket.give_back(15, 25) == :came_back(15) and bucket.available_calls() == 27
+  expect bucket.request(28, 28, 25) == :wait_until(30)
+  expect bucket.request(28, 28, 30) == :granted(28) and bucket.available_calls() == 0
+}
+
+test "giving back at an earlier reading is refused, and at a later one counts as the last" {
+  var bucket = bucket_on(1000, 100, 50)
+  expect bucket.request(30, 30, 100) == :granted(30)
+
+  before = bucket
+  expect bucket.give_back(10, 99) == :clock_went_backwards
+  expect bucket == before and bucket.available_calls() == 20
+  expect bucket.give_back(10, 110) == :came_back(10) and bucket.available_calls() == 31
+  expect bucket.decide(109) == :clock_went_backwards
+}
+
+test "giving back 0 units still counts as a reading" {
+  var bucket = bucket_on(1000, 100, 50)
+  expect bucket.request(50, 50, 0) == :granted(50)
+  expect bucket.give_back(0, 10) == :came_back(0) and bucket.available_calls() == 1
+  expect bucket.decide(9) == :clock_went_backwards and bucket.decide(10) == :serve
+}
+
+test "units come back at a rate of 0, and pay for ordinary hypercalls" {
+  var bucket = bucket_on(1000, 0, 5)
+  expect bucket.request(5, 5, 0) == :granted(5)
+  expect bucket.give_back(2, 7) == :came_back(2)
+  expect bucket.drain(7) == 2 and bucket.decide(7) == :throttle
+}
+
+test "giving back the largest numbers doesn't overflow" {
+  most = u32.max_value()
+  var bucket = bucket_on(u64.max_value(), most, most)
+  expect bucket.request(most, most, 0) == :granted(most)
+  expect bucket.give_back(most - 1, 0) == :came_back(most - 1)
+  expect bucket.request(most, most, 0) == :wait_until(4_294_967_297)
+}
+
+test "a guest that's preempted after 20 of each 50 units gets its whole rate" {
+  var bucket = bucket_on(3_000_000_000, 1000, 200), now: u64 = 0, grants = 0, waits = 0
+  while now <= 3_000_000_000 {
+    answer = bucket.request(50, 50, now)
+    if answer is :wait_until(reading) {
+      (now, waits) = (reading, waits + 1)
+    } else {
+      expect answer == :granted(50) and bucket.give_back(30, now) == :came_back(30)
+      grants += 1
+    }
+  }
+
+  expect (grants, waits, now) == (58, 51, 3_030_000_000)
+}
+
+test "units that don't fit under the cap are dropped, and the bucket ends exactly full" {
+  (now, fitted) = each((u64(400), u32(10)), (u64(455), u32(5)), (u64.max_value(), u32(0)))
+  var bucket = bucket_on(1000, 100, 50)
+  expect bucket.request(50, 50, 0) == :granted(50)
+  expect bucket.give_back(10, now) == :came_back(fitted)
+  expect bucket == bucket_on(1000, 100, 50, now)
+}
+
+test "holding a grant while the bucket refills doesn't buy a second burst" {
+  var bucket = bucket_on(1000, 100, 50)
+  expect bucket.request(50, 50, 0) == :granted(50)
+  expect bucket.drain(300) == 30
+  expect bucket.give_back(40, 300) == :came_back(20) and bucket.drain(300) == 20
+}
+
+test "a raised cap still has to be earned by a guest that holds a grant" {
+  var bucket = bucket_on(1000, 100, 50)
+  expect bucket.request(50, 50, 0) == :granted(50)
+  expect bucket.set_limits(Limits { calls_per_second: 100, burst: 500 }, 400) == :applied
+  expect bucket.give_back(30, 400) == :came_back(10) and bucket.available_calls() == 50
+}
+
+test "a cap that's lowered during the work limits what comes back, even once it's raised again" {
+  burst = each(u32(0), 8)
+  var bucket = bucket_on(1000, 100, 50)
+  expect bucket.request(50, 50, 0) == :granted(50)
+  expect bucket.set_limits(Limits { calls_per_second: 100, burst }, 0) == :applied
+  expect bucket.set_limits(Limits { calls_per_second: 100, burst: 50 }, 0) == :applied
+  expect bucket.give_back(30, 0) == :came_back(burst) and bucket.available_calls() == burst
+}
+
+test "no more comes back than requests were granted" {
+  var bucket = bucket_on(1000, 100, 50)
+  expect bucket.decide(0) == :serve and bucket.give_back(1, 0) == :came_back(0)
+  expect bucket.request(10, 10, 0) == :granted(10) and bucket.drain(0) == 39
+  expect bucket.give_back(6, 0) == :came_back(6)
+  expect bucket.give_back(u32.max_value(), 0) == :came_back(4)
+  expect bucket.give_back(6, 0) == :came_back(0) and bucket.available_calls() == 10
+}
+
+test "nothing comes back to a cleared bucket, even once it's given limits" {
+  limits = Limits { calls_per_second: 0, burst: 0 }
+  var bucket = Bucket { limits, ticks_per_second: 0, last_reading: 0, credit: 0 }
+  expect bucket.give_back(5, 0) == :came_back(0)
+  expect bucket.set_limits(Limits { calls_per_second: 100, burst: 50 }, 0) == :applied
+  expect bucket.give_back(5, 1000) == :came_back(0) and bucket.decide(1000) == :throttle
+}
+
 // The numbers are small, so that buckets often run dry and fill up.
 type Few = u8 where it <= 6
 type Gap = Int where -3 <= it <= 12
-type Step = call(Gap) | request(Gap, Few, Few) | configure(Gap, Few, Few)
+type Step = call(Gap) | request(Gap, Few, Few) | give_back(Gap, Few) | configure(Gap, Few, Few)
 
 // A bucket as the spec words it. It lives through every tick, and keeps whole calls apart from its
 // progress toward the next one.
-type Model { rate: Int, burst: Int, frequency: Int, clock: Int, calls: Int, progress: Int = 0 }
+type Model {
+  rate: Int,
+  burst: Int,
+  frequency: Int,
+  clock: Int,
+  calls: Int,
+  progress: Int = 0,
+  // The calls and progress that it would have if no request had been charged. Giving back can't
+  // leave it with more.
+  uncharged: (Int, Int),
+}
 
-fn Model.spill(edit self) {
-  if @calls >= @burst { (@calls, @progress) = (@burst, 0) }
+// Returns calls and progress with each whole call carried, and whatever is over the cap dropped.
+fn Model.settled(self, calls: Int, progress: Int) -> (Int, Int) {
+  min((calls + progress / @frequency, progress % @frequency), (@burst, 0))
+}
+
+fn Model.earn(edit self, progress: Int) {
+  (@calls, @progress) = @settled(@calls, @progress + progress)
+  @uncharged = @settled(@uncharged.0, @uncharged.1 + progress)
 }
 
 fn Model.tick(edit self) {
   @clock += 1
-  @progress += @rate
-  while @progress >= @frequency { (@calls, @progress) = (@calls + 1, @progress - @frequency) }
-  @spill()
+  @earn(@rate)
 }
 
 fn Model.call(edit self, now: Int) -> Verdict {
@@ -251,6 +376,7 @@ fn Model.call(edit self, now: Int) -> Verdict {
   while @clock < now { @tick() }
   if @calls == 0 { return :throttle }
   @calls -= 1
+  @uncharged.0 -= 1
   :serve
 }
 
@@ -276,11 +402,20 @@ fn Model.request(edit self, now: Int, least: Int, most: Int) -> Answer {
   :wait_until(u64(waiting.clock))
 }
 
+fn Model.give_back(edit self, now: Int, unused: Int) -> Refund {
+  if now < @clock { return :clock_went_backwards }
+  while @clock < now { @tick() }
+
+  before = @calls
+  (@calls, @progress) = min((@calls + unused, @progress), @uncharged)
+  :came_back(u32(@calls - before))
+}
+
 fn Model.configure(edit self, now: Int, rate: Int, burst: Int) -> LimitsChange {
   if now < @clock { return :clock_went_backwards }
   while @clock < now { @tick() }
   (@rate, @burst) = (rate, burst)
-  @spill()
+  @earn(0)  // This drops what's over a lowered cap.
   :applied
 }
 
@@ -299,6 +434,7 @@ test "a bucket agrees with a model that ticks" (
     frequency,
     clock: 100,
     calls: first_burst,
+    uncharged: (first_burst, 0),
   }
 
   for step in steps {
@@ -310,6 +446,10 @@ test "a bucket agrees with a model that ticks" (
       :request(gap, least, most) => {
         now = model.clock + gap
         expect bucket.request(least, most, u64(now)) == model.request(now, least, most)
+      }
+      :give_back(gap, unused) => {
+        now = model.clock + gap
+        expect bucket.give_back(unused, u64(now)) == model.give_back(now, unused)
       }
       :configure(gap, rate, burst) => {
         now = model.clock + gap

@@ -42,7 +42,7 @@ if [ "$(uname -m)" = x86_64 ]; then
 
   # README.md gives the header's stack sizes, and its warning.
   defined() { sed -n "s/^#define $1 //p" dist/c/limiter.h; }
-  others=$(sed -n '/Bucket.request/d; s/.*frames take about \([0-9]*\) .*/\1/p' dist/c/limiter.h | sort -n | tail -n 1)
+  others=$(sed -n '/Bucket.request/d; /Bucket.give_back/d; s/.*frames take about \([0-9]*\) .*/\1/p' dist/c/limiter.h | sort -n | tail -n 1)
   grep -q "at most $(defined limiter_stet_own_stack) bytes .*, and $others if it isn't" README.md
   tr -d , <README.md | grep -q "limiter_stet_stack\` $(defined limiter_stet_stack) bytes"
   grep -q 'no IBT note' dist/c/limiter.h
