@@ -158,8 +158,8 @@ These hold for a bucket that `new` made, with any limits, frequency and readings
 
 ## What's only tested
 test/hosts.sh calls the built library from C, and checks that:
-- the machine code agrees with a model on ten million random steps, with requests among them and numbers of every size
-- a request's time doesn't grow with its cost or its wait: a million of the largest are answered within seconds
+- the machine code agrees with a model on twelve million random steps, with requests and giving back among them, and numbers of every size
+- a request's time doesn't grow with its cost or its wait: a million of the largest are answered within seconds. The same goes for giving back
 - a bucket of all zero bytes is a cleared one, and serves nothing
 - vCPUs on separate threads each get exactly their share
 - the demo prints what it should, and the library needs no outside symbol.

@@ -14,6 +14,13 @@ static limiter_Bucket bucket_of(limiter_Limits limits, uint64_t ticks_per_second
   return made.value;
 }
 
+// Gives back at a reading that isn't refused, and returns how many units came back.
+static uint32_t give_back(limiter_Bucket *bucket, uint32_t unused, uint64_t now) {
+  limiter_Refund refund = limiter_Bucket_give_back(bucket, unused, now);
+  assert(refund.kind == limiter_Refund_came_back);
+  return refund.came_back;
+}
+
 static void bad_input_is_answered_and_changes_nothing(void) {
   limiter_Limits limits = {.calls_per_second = 1, .burst = 2}, blocked = {0};
   assert(!limiter_Bucket_new(&limits, 0, 0).is_some);
@@ -28,6 +35,7 @@ static void bad_input_is_answered_and_changes_nothing(void) {
   assert(limiter_Bucket_request(&bucket, 0, 0, 6).kind == limiter_Answer_clock_went_backwards);
   assert(limiter_Bucket_request(&bucket, 0, 1, 8).kind == limiter_Answer_invalid);
   assert(limiter_Bucket_request(&bucket, 2, 1, 8).kind == limiter_Answer_invalid);
+  assert(limiter_Bucket_give_back(&bucket, 1, 6).kind == limiter_Refund_clock_went_backwards);
   assert(memcmp(&bucket, &before, sizeof bucket) == 0);
   assert(limiter_Bucket_decide(&bucket, 7) == limiter_Verdict_serve);
 }
@@ -44,6 +52,7 @@ static void a_bucket_of_zero_bytes_serves_nothing(void) {
   limiter_Limits generous = {.calls_per_second = UINT32_MAX, .burst = UINT32_MAX};
   assert(limiter_Bucket_set_limits(&bucket, &generous, SECOND) == limiter_LimitsChange_applied);
   assert(limiter_Bucket_request(&bucket, 1, 1, 2 * SECOND).kind == limiter_Answer_never_granted);
+  assert(give_back(&bucket, UINT32_MAX, 2 * SECOND) == 0);
   assert(limiter_Bucket_decide(&bucket, UINT64_MAX) == limiter_Verdict_throttle);
   assert(limiter_Bucket_available_calls(&bucket) == 0);
 }
@@ -91,39 +100,60 @@ static void the_largest_requests_are_answered_at_once(void) {
   }
 }
 
+static void the_largest_grants_are_given_back_at_once(void) {
+  limiter_Limits limits = {.calls_per_second = UINT32_MAX, .burst = UINT32_MAX};
+  clock_t start = clock();
+  for (int i = 0; i < 500000; i++) {
+    limiter_Bucket bucket = bucket_of(limits, UINT64_MAX);
+    assert(limiter_Bucket_request(&bucket, UINT32_MAX, UINT32_MAX, 0).granted == UINT32_MAX);
+    assert(give_back(&bucket, UINT32_MAX - 1, 0) == UINT32_MAX - 1);
+    assert(limiter_Bucket_request(&bucket, UINT32_MAX, UINT32_MAX, 0).wait_until == 4294967297);
+    assert(give_back(&bucket, UINT32_MAX, UINT64_MAX) == 0);
+    if (i % 1000 == 0) assert(clock() - start < 10 * CLOCKS_PER_SEC);
+  }
+}
+
 // A bucket that keeps whole calls apart from its progress toward the next one, and so shares no
 // arithmetic with the library's.
 struct model {
   limiter_Limits limits;
-  uint64_t frequency, clock, calls, progress;
+  uint64_t frequency, clock;
+  // `uncharged` is what it would hold if no request had been charged. Giving back can't exceed it.
+  struct level { uint64_t calls, progress; } held, uncharged;
 };
 
-static void model_spill(struct model *model, unsigned __int128 calls) {
-  if (calls >= model->limits.burst) calls = model->limits.burst, model->progress = 0;
-  model->calls = calls;
+// Adds progress to a level, and drops whatever is then over the cap.
+static void model_fill(struct model *model, struct level *level, unsigned __int128 earned) {
+  unsigned __int128 progress = level->progress + earned;
+  unsigned __int128 calls = level->calls + progress / model->frequency;
+  *level = calls >= model->limits.burst ? (struct level){model->limits.burst, 0}
+                                        : (struct level){calls, progress % model->frequency};
+}
+
+static void model_earn(struct model *model, unsigned __int128 earned) {
+  model_fill(model, &model->held, earned);
+  model_fill(model, &model->uncharged, earned);
 }
 
 // Returns false if the reading is refused.
 static bool model_advance(struct model *model, uint64_t now) {
   if (now < model->clock) return false;
-  unsigned __int128 progress =
-      model->progress + (unsigned __int128)(now - model->clock) * model->limits.calls_per_second;
+  model_earn(model, (unsigned __int128)(now - model->clock) * model->limits.calls_per_second);
   model->clock = now;
-  model->progress = progress % model->frequency;
-  model_spill(model, model->calls + progress / model->frequency);
   return true;
 }
 
 static limiter_Verdict model_decide(struct model *model, uint64_t now) {
   if (!model_advance(model, now)) return limiter_Verdict_clock_went_backwards;
-  if (model->calls == 0) return limiter_Verdict_throttle;
-  model->calls--;
+  if (model->held.calls == 0) return limiter_Verdict_throttle;
+  model->held.calls--;
+  model->uncharged.calls--;
   return limiter_Verdict_serve;
 }
 
 // Whether the model, left alone, would hold `units` at `now`.
 static bool model_would_hold(struct model model, uint32_t units, uint64_t now) {
-  return model_advance(&model, now) && model.calls >= units;
+  return model_advance(&model, now) && model.held.calls >= units;
 }
 
 // The model doesn't work out a wait. It checks the reading that was given, and the one before.
@@ -139,10 +169,10 @@ static void model_check_request(struct model *model, uint32_t least, uint32_t mo
   }
 
   model_advance(model, now);
-  if (model->calls >= least) {
+  if (model->held.calls >= least) {
     assert(answer.kind == limiter_Answer_granted);
-    assert(answer.granted == (model->calls < most ? model->calls : most));
-    model->calls -= answer.granted;
+    assert(answer.granted == (model->held.calls < most ? model->held.calls : most));
+    model->held.calls -= answer.granted;
   } else if (model_would_hold(*model, least, UINT64_MAX)) {
     assert(answer.kind == limiter_Answer_wait_until);
     assert(model_would_hold(*model, least, answer.wait_until));
@@ -152,11 +182,23 @@ static void model_check_request(struct model *model, uint32_t least, uint32_t mo
   }
 }
 
+// Returns how many units came back, or -1 if the reading is refused.
+static int64_t model_give_back(struct model *model, uint32_t unused, uint64_t now) {
+  if (!model_advance(model, now)) return -1;
+  struct level *held = &model->held, most = model->uncharged;
+  uint64_t before = held->calls;
+  held->calls += unused;
+  if (held->calls > most.calls || (held->calls == most.calls && held->progress > most.progress)) {
+    *held = most;
+  }
+  return held->calls - before;
+}
+
 static limiter_LimitsChange model_set_limits(struct model *model, limiter_Limits limits,
                                              uint64_t now) {
   if (!model_advance(model, now)) return limiter_LimitsChange_clock_went_backwards;
   model->limits = limits;
-  model_spill(model, model->calls);
+  model_earn(model, 0);  // This drops what's over a lowered cap.
   return limiter_LimitsChange_applied;
 }
 
@@ -185,19 +227,26 @@ static limiter_Limits random_limits(void) {
 // The proofs stop at the source, and the model in limiter.tests only has small numbers. This takes
 // the machine code's 128-bit arithmetic through its carries.
 static void the_machine_code_agrees_with_a_model_at_every_size(void) {
-  unsigned verdicts[3] = {0}, answers[5] = {0};
+  unsigned verdicts[3] = {0}, answers[5] = {0}, whole_refunds = 0, partial_refunds = 0;
   for (int run = 0; run < 200000; run++) {
     struct model model = {.limits = random_limits()};
     while (model.frequency == 0) model.frequency = random_number(64);
-    model.calls = model.limits.burst;
+    model.held.calls = model.uncharged.calls = model.limits.burst;
     limiter_Bucket bucket = bucket_of(model.limits, model.frequency);
 
-    for (int step = 0; step < 50; step++) {
+    for (int step = 0; step < 60; step++) {
       // A sum that wraps is an earlier reading, as some should be.
       uint64_t gap = random_bits() % 4 == 0 ? 0 : random_number(64);
       uint64_t now = random_bits() % 16 == 0 ? model.clock - gap : model.clock + gap;
 
-      if (random_bits() % 8 == 0) {
+      if (random_bits() % 6 == 0) {
+        uint32_t unused = random_number(32);
+        limiter_Refund refund = limiter_Bucket_give_back(&bucket, unused, now);
+        int64_t units = refund.kind == limiter_Refund_came_back ? (int64_t)refund.came_back : -1;
+        assert(units == model_give_back(&model, unused, now));
+        whole_refunds += units > 0 && units == unused;
+        partial_refunds += units > 0 && units < unused;
+      } else if (random_bits() % 8 == 0) {
         limiter_Limits limits = random_limits();
         assert(limiter_Bucket_set_limits(&bucket, &limits, now) ==
                model_set_limits(&model, limits, now));
@@ -212,12 +261,13 @@ static void the_machine_code_agrees_with_a_model_at_every_size(void) {
         assert(limiter_Bucket_decide(&bucket, now) == verdict);
         verdicts[verdict]++;
       }
-      assert(limiter_Bucket_available_calls(&bucket) == model.calls);
+      assert(limiter_Bucket_available_calls(&bucket) == model.held.calls);
     }
   }
 
   for (int verdict = 0; verdict < 3; verdict++) assert(verdicts[verdict] > 100000);
   for (int kind = 0; kind < 5; kind++) assert(answers[kind] > 50000);
+  assert(whole_refunds > 10000 && partial_refunds > 10000);
 }
 
 struct vcpu {
@@ -258,6 +308,7 @@ int main(void) {
   the_largest_numbers_stay_under_the_cap();
   the_largest_request_waits_for_the_largest_reading();
   the_largest_requests_are_answered_at_once();
+  the_largest_grants_are_given_back_at_once();
   the_machine_code_agrees_with_a_model_at_every_size();
   vcpus_on_their_own_threads_each_get_exactly_their_share();
 }
