@@ -146,6 +146,26 @@ pub fn is_wait_exact(edit bucket: Bucket, least: u32, most: u32, now: u64, again
   }
 }
 
+// **Interrupted guest.** Giving back the rest of a grant leaves the credit that a grant of only the
+// `used` units would have. That's so if the work `stopped` at the grant's reading, or at a later
+// one. Returns none if the request wasn't granted that many.
+pub fn is_refund_exact(bucket: Bucket, request: Request, used: u32, stopped: u64) -> Bool? {
+  require request.reading <= stopped
+  claim result != false
+
+  var refunded = bucket, frugal = bucket
+  :granted(units) = refunded.request(request.least, request.most, request.reading) else return none
+  if used > units { return none }
+  refund = refunded.give_back(units - used, stopped)
+
+  if used > 0 and frugal.request(used, used, request.reading) != :granted(used) { return false }
+  _ = frugal.set_limits(frugal.limits, stopped)  // This only lets the time pass.
+
+  refunded.credit == frugal.credit
+    and refunded.last_reading == frugal.last_reading
+    and (stopped > request.reading or refund == :came_back(units - used))
+}
+
 // **Parked guest.** One that asks until it must wait, at `start` and each time that it's woken,
 // loses nothing. It's granted what it had in credit and all that its rate earns, but for less than
 // its least, which is still in the bucket. `slack` is a step of the clock plus the most that the

@@ -26,6 +26,16 @@ test "a wait is exact, at every reading around it" {
   expect is_wait_exact(edit bucket, each(u32(2), 6), 9, 101, u64(each(99..110)))
 }
 
+// The bucket holds 3.6 units at 102, and even after a grant of 3 it's full again by 117.
+test "giving back is like being granted only what was used, however long the work took" {
+  var bucket = bucket_of(3, 5)
+  expect bucket.request(2, 2, 100) == :granted(2)
+
+  request = Request { least: 2, most: 9, reading: 102 }
+  expect is_refund_exact(bucket, request, u32(each(0..=3)), u64(each(102..120))) == true
+  expect is_refund_exact(bucket, request, 4, 102) is none
+}
+
 test "a noisy guest gets its first burst, and what each rate earned in its turn" {
   var bucket = bucket_of(1, 3), events = calls(9, 100)
   events.push(:change(limits_of(10, 50), 120))
