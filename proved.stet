@@ -254,6 +254,7 @@ spec fn is_parked(bucket: Bucket, least: u32, wake: u64?) -> Bool {
 }
 
 pub data Request { least: u32, most: u32, reading: u64 }
+pub data Leftover { unused: u32, reading: u64 }
 
 // **Parked guest.** It loses nothing either if its requests differ, with no least above `largest`,
 // and its work takes time. Each request has to come less than `slack` after the last reading that
@@ -311,12 +312,13 @@ pub fn count_granted_when_working(
 // ---- While an operator changes the limits ----
 
 // Something that reaches a vCPU's bucket, with its clock reading.
-pub type Event = call(u64) | request(Request) | change(Limits, u64)
+pub type Event = call(u64) | request(Request) | give_back(Leftover) | change(Limits, u64)
 
 fn Event.reading(self) -> u64 {
   match self {
     :call(now) => now
     :request(request) => request.reading
+    :give_back(leftover) => leftover.reading
     :change(_, now) => now
   }
 }
@@ -339,8 +341,9 @@ spec fn history(start: Int, rate: Int, events: [Event]) -> History {
 }
 
 // **Noisy guest.** From `start` on, it gets no more units than the burst that it had then, plus
-// what each rate earned while it was in force. So no mix of calls, requests and changes of limits
-// hands out a unit.
+// what each rate earned while it was in force. So no mix of calls, requests, giving back and
+// changes of limits hands out a unit. What's given back only comes off the count as far as it was
+// granted since `start`, so an older grant, or one that was never made, buys nothing.
 pub fn count_served_across_changes(edit bucket: Bucket, start: u64, events: [Event]) -> i128 {
   require bucket.ticks_per_second > 0, every event in events { event.reading() >= start }
 
@@ -350,14 +353,18 @@ pub fn count_served_across_changes(edit bucket: Bucket, start: u64, events: [Eve
 
   claim result <= limits.burst + history(from, limits.calls_per_second, events).earned / frequency
 
-  var served: i128 = 0
+  // `held` is the part of `served` that was granted to requests.
+  var served: i128 = 0, held: i128 = 0
   for at, event in events {
+    invariant 0 <= held <= served
     invariant {
       so_far = history(from, limits.calls_per_second, events[..at])
       so_far.now == max(start, bucket.last_reading)
         and so_far.rate == bucket.limits.calls_per_second
         and so_far.earned >= 0
         and served * frequency + bucket.credit <= limits.burst * frequency + so_far.earned
+        and (served - held) * frequency + bucket.credit + bucket.returnable
+          <= limits.burst * frequency + so_far.earned
         and (bucket.last_reading >= start or (served == 0 and bucket.limits == limits))
     }
 
@@ -365,7 +372,12 @@ pub fn count_served_across_changes(edit bucket: Bucket, start: u64, events: [Eve
       :call(now) => if bucket.decide(now) is :serve { served += 1 }
       :request(request) => {
         answer = bucket.request(request.least, request.most, request.reading)
-        if answer is :granted(units) { served += units }
+        if answer is :granted(units) { (served, held) = (served + units, held + units) }
+      }
+      :give_back(leftover) => {
+        refund = bucket.give_back(leftover.unused, leftover.reading)
+        unused = min(held, leftover.unused)
+        if refund is :came_back(_) { (served, held) = (served - unused, held - unused) }
       }
       :change(new_limits, now) => _ = bucket.set_limits(new_limits, now)
     }

@@ -54,6 +54,26 @@ test "batches buy a noisy guest no more than its burst and its rate" {
   expect count_served_up_to_rate(edit bucket, 100, 110, 1000, events) == 200 + 1000
 }
 
+test "giving back buys a noisy guest no more than its burst and its rate" {
+  var bucket = bucket_of(100, 50), events = List<Event>()
+  for now in u64(100)..=110 {
+    events.push(:request(Request { least: 1, most: 512, reading: now }))
+    events.push(:give_back(Leftover { unused: 7, reading: now }))
+    events.append(calls(9, now))
+  }
+
+  expect count_served_up_to_rate(edit bucket, 100, 110, 100, events) == 50 + 100
+}
+
+test "a grant from before a stretch of time adds nothing to the burst in it" {
+  var bucket = bucket_of(100, 50)
+  expect bucket.request(50, 50, 100) == :granted(50)
+
+  events =
+    calls(99, 103) + [Event.give_back(Leftover { unused: 50, reading: 103 })] + calls(99, 103)
+  expect count_served_up_to_rate(edit bucket, 103, 103, 100, events) == 50
+}
+
 test "an invalid request's reading doesn't get a later change of limits refused" {
   var bucket = bucket_of(1, 3)
   events: List<Event> = [
