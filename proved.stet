@@ -256,19 +256,26 @@ spec fn is_parked(bucket: Bucket, least: u32, wake: u64?) -> Bool {
 pub data Request { least: u32, most: u32, reading: u64 }
 pub data Leftover { unused: u32, reading: u64 }
 
+// A request, and what's given back if it's granted.
+pub data Piece { request: Request, leftover: Leftover? = none }
+
 // **Parked guest.** It loses nothing either if its requests differ, with no least above `largest`,
 // and its work takes time. Each request has to come less than `slack` after the last reading that
 // it was given, or by `start` before there is one, plus 1 / `calls_per_second` seconds for each
-// unit granted since. Returns none if one comes later.
+// unit used since. So does each giving back, and what's given back isn't counted as granted.
+// Returns none if one comes later, or if a leftover is larger or earlier than its grant.
 pub fn count_granted_when_working(
   edit bucket: Bucket,
   largest: u32,
   start: u64,
   slack: u64,
-  requests: [Request],
+  pieces: [Piece],
 ) -> i128? {
   require bucket.ticks_per_second > 0, bucket.last_reading <= start
-  require every request in requests { request.least <= largest and request.reading >= start }
+  require every piece in pieces {
+    piece.request.least <= largest and piece.request.reading >= start
+  }
+
   require slack * bucket.limits.calls_per_second
     <= (bucket.limits.burst - largest) * bucket.ticks_per_second
 
@@ -286,7 +293,7 @@ pub fn count_granted_when_working(
   // The deadline is in a TimedCall's units, in which a tick is `rate`, and a unit of work
   // `frequency`.
   var granted: i128 = 0, deadline = i128(start) * rate
-  for request in requests {
+  for piece in pieces {
     invariant bucket.limits == limits and bucket.ticks_per_second == frequency
     invariant if bucket.last_reading < start {
       identical(bucket, old bucket) and granted == 0 and deadline == start * rate
@@ -295,11 +302,19 @@ pub fn count_granted_when_working(
         and bucket.credit + deadline - rate * bucket.last_reading <= limits.burst * frequency
     }
 
+    request = piece.request
     if i128(request.reading) * rate > deadline { return none }
     match bucket.request(request.least, request.most, request.reading) {
       :granted(units) => {
         granted += units
         deadline += i128(units) * frequency
+
+        leftover = piece.leftover else continue
+        if leftover.unused > units or leftover.reading < request.reading { return none }
+        granted -= leftover.unused
+        deadline -= i128(leftover.unused) * frequency
+        if i128(leftover.reading) * rate > deadline { return none }
+        _ = bucket.give_back(leftover.unused, leftover.reading)
       }
       :wait_until(wake) => deadline = (i128(wake) + slack - 1) * rate
       :never_granted | :invalid | :clock_went_backwards => {}

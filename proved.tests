@@ -201,8 +201,24 @@ test "a guest whose requests differ and whose work takes time loses nothing, unl
   ]
 
   var bucket = bucket_of(1, 6), late = bucket_of(1, 6)
-  expect count_granted_when_working(edit bucket, 4, 100, 20, requests) == 6 + 7
+  pieces = requests.map(request => Piece { request })
+  expect count_granted_when_working(edit bucket, 4, 100, 20, pieces) == 6 + 7
 
-  late_requests = requests[..4] + [Request { least: 4, most: 6, reading: 180 }]
-  expect count_granted_when_working(edit late, 4, 100, 20, late_requests) is none
+  late_pieces = pieces[..4] + [Piece { request: Request { least: 4, most: 6, reading: 180 } }]
+  expect count_granted_when_working(edit late, 4, 100, 20, late_pieces) is none
+}
+
+// Asks for 5 units at `asked`, uses 2, and gives back the rest at `stopped`.
+fn preempted(asked: u64, stopped: u64) -> Piece {
+  request = Request { least: 5, most: 5, reading: asked }
+  Piece { request, leftover: Leftover { unused: 3, reading: stopped } }
+}
+
+// A unit takes 10 ticks to earn, and as long to do.
+test "a guest whose work always stops early loses nothing, unless it's late in giving back" {
+  var bucket = bucket_of(1, 6), late = bucket_of(1, 6)
+  pieces = List.filled_by(10, at => preempted(u64(100 + 20 * at), u64(120 + 20 * at)))
+  expect count_granted_when_working(edit bucket, 5, 100, 10, pieces) == 20
+  expect bucket.available_calls() == 6
+  expect count_granted_when_working(edit late, 5, 100, 10, [preempted(100, 121)]) is none
 }
