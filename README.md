@@ -1,6 +1,6 @@
 # Per-vCPU hypercall limiter
 
-A library that a hypervisor written in C calls before it serves each hypercall, so that one noisy guest can't starve the rest. Each vCPU has a token bucket that refills at its rate, up to its burst cap. A batch can be charged by its size, and a vCPU that has to wait is told until when. A decision takes a few nanoseconds, however long the vCPU was idle, and the library needs no heap and no C library.
+A library that a hypervisor written in C calls before it serves each hypercall, so that one noisy guest can't starve the rest. Each vCPU has a token bucket that refills at its rate, up to its burst cap. A batch can be charged by its size and give back what it didn't use, and a vCPU that has to wait is told until when. A decision takes a few nanoseconds, however long the vCPU was idle, and the library needs no heap and no C library.
 
 ## Build it, and run the demo
 The demo, hosts/c/demo.c, simulates a busy guest, a quiet one, and a batching one that's parked between pieces.
@@ -52,6 +52,7 @@ bool may_serve(struct vcpu *vcpu, uint64_t now) {
 | `new(&limits, ticks_per_second, now)` | Makes a full bucket. It's none only if `ticks_per_second` is 0. |
 | `decide(&bucket, now)` | Returns `serve`, which costs one call's credit, `throttle` or `clock_went_backwards`. |
 | `request(&bucket, least, most, now)` | Charges a hypercall by its cost, or says when to come back. See the next section. |
+| `give_back(&bucket, unused, now)` | Returns the unused units of a grant to the credit. See "Give back what wasn't used". |
 | `set_limits(&bucket, &limits, now)` | Returns `applied` or `clock_went_backwards`. Time up to `now` earns at the old limits. Credit over a lowered cap is dropped, and a raised cap has to be earned. |
 | `available_calls(&bucket)` | Returns the whole calls in credit, as of the last reading. |
 
@@ -74,7 +75,7 @@ A *unit* is what an ordinary hypercall costs, and comes from the same credit. A 
 | `clock_went_backwards` | `now` is earlier than the last reading. | Nothing. |
 | `invalid` | The least is 0, or above the most. | Nothing, not even the last reading. |
 | `granted` | The credit covers the least. `.granted` is the most, or the whole units in credit if those are fewer. | Exactly that is charged, and any fraction is kept. |
-| `wait_until` | `.wait_until` is the earliest reading at which it would be granted, if nothing is charged and the limits don't change meanwhile. | `now` becomes the last reading. Nothing is charged or reserved. |
+| `wait_until` | `.wait_until` is the earliest reading at which it would be granted, if nothing is charged or given back and the limits don't change meanwhile. | `now` becomes the last reading. Nothing is charged or reserved. |
 | `never_granted` | There's no such 64-bit reading, as when the least is above the burst, the rate is 0 or the bucket is a cleared one. | The same. |
 
 ```c
@@ -83,8 +84,8 @@ void park_until(struct vcpu *vcpu, uint64_t reading);  // Stops the vCPU, and se
 void wake(struct vcpu *vcpu);  // If it's parked, cancels its timer and has it ask again.
 void fail_hypercall(struct vcpu *vcpu);  // Returns an error to the guest.
 
-// Returns how many of a batch's entries to do now, at a unit each. Call it again for the rest, at
-// once after a grant, or when the vCPU is woken.
+// Returns how many of a batch's entries to do now, at a unit each. Call it again for the rest,
+// after `work_stopped` if any were granted, or when the vCPU is woken.
 uint32_t entries_to_do(struct vcpu *vcpu, uint32_t entries_left, uint64_t now) {
   uint32_t least = entries_left < 50 ? entries_left : 50;  // The last piece may be smaller.
   limiter_Answer answer = limiter_Bucket_request(&vcpu->bucket, least, entries_left, now);
@@ -96,6 +97,13 @@ uint32_t entries_to_do(struct vcpu *vcpu, uint32_t entries_left, uint64_t now) {
     case limiter_Answer_clock_went_backwards: report_clock_fault(vcpu); break;
   }
   return 0;
+}
+
+// Gives back the granted entries that the work didn't get to, because one failed or the vCPU was
+// preempted. `tried` is at most `granted`, and includes an entry that failed.
+void work_stopped(struct vcpu *vcpu, uint32_t granted, uint32_t tried, uint64_t now) {
+  limiter_Refund refund = limiter_Bucket_give_back(&vcpu->bucket, granted - tried, now);
+  if (refund.kind == limiter_Refund_clock_went_backwards) report_clock_fault(vcpu);
 }
 
 void change_limits(struct vcpu *vcpu, limiter_Limits limits, uint64_t now) {
@@ -111,6 +119,18 @@ void change_limits(struct vcpu *vcpu, limiter_Limits limits, uint64_t now) {
 - **After a change of limits, wake a parked vCPU to ask again.** Its reading may now be too early or too late, or the answer may be never. The same goes for a new bucket. Ask and park under the same lock as `set_limits` and the waking, or a change that comes between the two is missed.
 - A woken vCPU always has to ask again, since nothing was reserved for it. If it's woken too soon, it's given the same reading.
 - Invalid, wait and never cost nothing, so a guest can repeat them as freely as throttled calls. Do none of the work before it's granted.
+
+## Give back what wasn't used
+A grant is paid for before its work is done. Once the work has stopped, give back the units that are left, as `work_stopped` does above. That's a 32-bit number, and may be 0. The answer's `kind` is one of these:
+
+| `limiter_Refund_…` | When | What changes |
+|-|-|-|
+| `clock_went_backwards` | `now` is earlier than the last reading. | Nothing. |
+| `came_back` | Otherwise. `.came_back` is how many more whole units can now be spent, by a request or by ordinary hypercalls. | Time up to `now` earns as usual, and `now` becomes the last reading. The units go back into the credit, and any fraction is kept. |
+
+- **Fewer come back if they'd have spilled over the cap** at any time since the grant, because the bucket refilled or its cap was lowered. Only the room that was left then comes back, which may include a fraction. With 45.5 in credit and a burst of 50, giving back 10 fills the bucket, and answers 5. The rest can't be given back later.
+- **Give back only what wasn't used, and before that vCPU's next request.** No more comes back than requests were granted in all, but the library can't tell which grant a unit is from, or whether it was used. An older grant's units would be taken for the newer one's, and the guest could get a second burst.
+- Count an entry that failed as used. Otherwise a guest whose first entry always fails has it tried for free, as often as it likes.
 
 ## What's proved
 These hold for a bucket that `new` made, with any limits, frequency and readings. Time is as the readings show it, except under "In true time". The laws about runs of calls are in proved.stet.

@@ -54,8 +54,31 @@ static void a_batching_vcpu_is_parked_and_woken(void) {
   assert(seen.failures == 2 && seen.parks == 3 && seen.clock_faults == 2);
 }
 
+static void a_batch_gives_back_the_entries_that_it_did_not_get_to(void) {
+  struct vcpu vcpu;
+  seen.clock_faults = 0;
+  assert(start_vcpu(&vcpu, SECOND, 0));
+
+  // The third entry fails.
+  assert(entries_to_do(&vcpu, 512, 0) == 200);
+  work_stopped(&vcpu, 200, 3, 0);
+  assert(entries_to_do(&vcpu, 509, 0) == 197);
+
+  // It's preempted after 20 entries, which took 2 ms.
+  work_stopped(&vcpu, 197, 20, 2 * MILLISECOND);
+  assert(entries_to_do(&vcpu, 489, 2 * MILLISECOND) == 177 + 2);
+  work_stopped(&vcpu, 179, 179, 2 * MILLISECOND);
+  assert(!may_serve(&vcpu, 2 * MILLISECOND) && seen.clock_faults == 0);
+
+  // A backwards clock is reported, and nothing comes back.
+  assert(entries_to_do(&vcpu, 310, 52 * MILLISECOND) == 50);
+  work_stopped(&vcpu, 50, 1, 51 * MILLISECOND);
+  assert(!may_serve(&vcpu, 52 * MILLISECOND) && seen.clock_faults == 1);
+}
+
 int main(void) {
   ordinary_hypercalls_are_rationed();
   a_batching_vcpu_is_parked_and_woken();
+  a_batch_gives_back_the_entries_that_it_did_not_get_to();
   return 0;
 }
