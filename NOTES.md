@@ -23,4 +23,3 @@ The ticket on giving back says that the units go back into the credit. Where tha
 - A reading equal to the last one is accepted, and earns nothing.
 - A throttled hypercall costs no credit, but its reading counts as the last one.
 - Changing the limits counts as a reading too, so it's refused if its reading is earlier than the last one.
-- Giving back counts as a reading too, even of 0 units. It keeps any fraction, and what comes back can be spent at once.

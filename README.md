@@ -139,14 +139,20 @@ These hold for a bucket that `new` made, with any limits, frequency and readings
 - A vCPU's credit never exceeds its cap, however long it sat idle and however its limits change.
 - Refilling in one step gives the same credit as refilling one tick at a time, and a hypercall is served exactly when that credit pays for it.
 - A reading is refused exactly when it's earlier than that vCPU's last one, and then nothing changes.
-- Deciding a hypercall or a request never allocates or frees memory, never panics, and always returns.
+- Deciding a hypercall or a request, or giving back, never allocates or frees memory, never panics, and always returns.
 
 **Each request**
 - It's refused for the clock, found invalid or granted exactly when the table above says, and changes only what the table says.
 - The reading to wait for is exact. Left alone, the same request is granted then or at any later reading, and at no earlier one. After never, no reading would do.
 
+**Giving back**
+- At the reading of the grant, all of the unused units come back, and the vCPU has exactly the credit that it would have if it had been granted only what it used. It has that credit after giving back at a later reading too, if nothing else reached the bucket in between.
+- In every case, the credit rises by the units given back, or by what can still come back if that's less. That's what requests were charged, less what has come back and what would have spilled. The answer is the rise in whole units, and never more than was given back.
+- What can still come back has no effect on whether a hypercall or a request is granted, or on what it's charged.
+
 **A noisy guest**
 - Over any stretch of time, however it mixes requests and ordinary hypercalls, it gets no more units than the burst that it had at the start, plus what each rate earned while it was in force. So changing the limits never hands out a unit.
+- That holds whatever is given back, and whenever. Units given back come off the count, but only as far as requests were granted units in that stretch.
 
 **A quiet guest,** whose burst isn't 0 at any time in its pause
 - A hypercall that comes at least 1/rate seconds after the vCPU's last reading is served.
@@ -157,22 +163,23 @@ These hold for a bucket that `new` made, with any limits, frequency and readings
 - Its burst is at least 2, and its calls are never more than 1/rate seconds apart.
 - It calls until it's throttled, and always comes back before its rate has earned more than its burst less 1. Then it also gets all the calls that it had in credit.
 
-**A parked guest,** while its limits aren't changed and its burst is as advised, loses none of its rate. What it's been granted and what's still in its bucket add up to at least the units that it had in credit, plus every whole unit earned from its first request to its last valid one, if either of these holds:
-- It repeats one request until it must wait, each time at a single reading, and comes back at the reading that it was given, or less than a step and the timer's lateness after. Then what's still in its bucket is less than its least.
-- Its requests differ, or its work takes time, but each comes less than a step and the timer's lateness after the last reading that it was given, plus 1/rate seconds for each unit granted since. Until it's first told to wait, it only has those 1/rate seconds.
+**A parked guest,** while its limits aren't changed and its burst is as advised, loses none of its rate. What it's been granted, less what it gave back, and what's still in its bucket add up to at least the units that it had in credit, plus every whole unit earned from its first request to the bucket's last reading, if either of these holds:
+- It gives nothing back, repeats one request until it must wait, each time at a single reading, and comes back at the reading that it was given, or less than a step and the timer's lateness after. Then what's still in its bucket is less than its least.
+- Its requests differ, or its work takes time, or stops early and the rest is given back before the next request. But each request and each giving back comes less than a step and the timer's lateness after the last reading that it was given, plus 1/rate seconds for each unit used since. Until it's first told to wait, it only has those 1/rate seconds.
 
 **In true time,** on a clock whose readings lag by up to a step, and while the limits aren't changed:
 - A guest that starts with a full bucket, and leaves 1/rate seconds between calls, is never throttled if its burst is at least 1 more than a step earns.
 - A guest that calls at least every 1/rate seconds is served every whole call that its rate earns, from its first call until a step before its last, if its burst is at least 2 more than a step earns.
 
-**A cleared bucket,** whose fields are all 0, never serves a call, never grants a request or has it wait, never panics, and has 0 calls available, whatever limits it's given later.
+**A cleared bucket,** whose fields are all 0, never serves a call, never grants a request or has it wait, never panics, and has 0 calls available, whatever limits it's given later. Nothing comes back to it.
 
 ### Where the proofs stop
 - They're about the Stet source, and not the machine code or the generated C interface.
 - They say nothing of a bucket that was neither made by `new` nor cleared, or of one that two threads use at once.
 - Each promise that a guest is served assumes that none of its calls is refused for an earlier reading.
-- The promises to quiet and busy guests are for one that makes no requests meanwhile, since those spend the same credit. The promise to a parked guest is for one that makes only requests.
-- They don't cover the hypervisor's timer, or its parking and waking. The example that does those is only tested.
+- The promises to quiet and busy guests are for one that makes no requests and gives nothing back meanwhile, since those change the same credit. The promise to a parked guest is for one that makes no ordinary hypercalls.
+- They take the hypervisor's word for what wasn't used. The noisy guest's count is the work really done only if each number is true, and is given back before that vCPU's next request.
+- They don't cover the hypervisor's timer, or its parking, waking and counting of entries. The example that does those is only tested.
 - They start again at each `new`, which hands out a full burst. So don't let a guest cause one, as by resetting its vCPU, and change limits with `set_limits`.
 - Across a change of limits, they don't cover a busy or parked guest's whole share, or the promises in true time. Lowering the cap drops credit on purpose.
 
@@ -187,4 +194,4 @@ test/hosts.sh calls the built library from C, and checks that:
 test/release.sh runs this page's commands and its C examples, and checks that the released header lists no claim as unproved. On x86-64, it also runs the examples built without SSE, and checks that the library's machine code names no vector or x87 register, and that this page gives the header's stack sizes and its warning.
 
 ## What's checked at run time, and what isn't
-The header's `set_limits` stops the process if its `limits` pointer points into the bucket, which takes a cast. Nothing checks that the hypervisor passes valid pointers, a valid bucket or true readings, or that it obeys the verdict. The library hasn't been run inside a real hypervisor.
+The header's `set_limits` stops the process if its `limits` pointer points into the bucket, which takes a cast. Nothing checks that the hypervisor passes valid pointers, a valid bucket or true readings, that what it gives back wasn't used, or that it obeys the verdict. The library hasn't been run inside a real hypervisor.
