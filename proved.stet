@@ -60,8 +60,9 @@ pub fn count_served_when_steady(edit bucket: Bucket, start: u64, gaps: [u64]) ->
   var served: Size = 0, now = start
   if bucket.decide(now) is :serve { served += 1 }
   for at, gap in gaps {
-    invariant bucket.limits == limits and bucket.ticks_per_second == frequency
     invariant bucket.last_reading == now == start + gaps[..at].sum()
+
+    // There's always room under the cap for the one call that a gap can earn.
     invariant bucket.credit + frequency <= limits.burst * frequency or bucket.credit < frequency
     invariant served * frequency + bucket.credit >= limits.calls_per_second * (now - start)
     invariant (served + 1) * frequency > limits.calls_per_second * (now - start)
@@ -294,7 +295,6 @@ pub fn count_granted_when_working(
   // `frequency`.
   var granted: i128 = 0, deadline = i128(start) * rate
   for piece in pieces {
-    invariant bucket.limits == limits and bucket.ticks_per_second == frequency
     invariant if bucket.last_reading < start {
       identical(bucket, old bucket) and granted == 0 and deadline == start * rate
     } else {
@@ -574,7 +574,6 @@ pub fn is_served_in_true_time(edit bucket: Bucket, step: u64, calls: [TimedCall]
 
   if bucket.decide(calls[0].reading) is not :serve { return false }
   for at in 1..calls.size {
-    invariant bucket.limits == limits and bucket.ticks_per_second == frequency
     invariant bucket.last_reading == calls[at - 1].reading
     invariant bucket.credit + calls[at - 1].time - limits.calls_per_second * bucket.last_reading
       >= (limits.burst - 1) * frequency
