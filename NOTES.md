@@ -15,7 +15,7 @@ The ticket on giving back says that the units go back into the credit. Where tha
 6. A guest that keeps to its rate, by leaving 1/rate seconds between ordinary hypercalls and making no requests, is never throttled unless its cap is 0. That's in time as the readings show it. In true time, it has to start with a full bucket, whose cap is at least 1 more than a step of the clock earns. A change of limits doesn't restart the pause: each rate counts while it's in force, and only time up to the end of a cap of 0 is lost.
 7. A busy guest gets its whole rate, if its cap leaves room for what's earned between its calls, and in a step of the clock (README.md says how much).
 8. The reading to wait for is exact: left alone, the same request is granted then or at any later reading, and at no earlier one. Never means that no reading would do.
-9. A guest that asks until it must wait, and comes back when it's told, loses none of its rate, if its burst is as README.md advises and its limits don't change. If its work stops early, it loses none by the units that it gives back.
+9. A guest that asks until it must wait, and comes back when it's told, loses none of its rate, if its burst is as README.md advises and its limits don't change. That holds if its work stops early too, so long as it gives back the rest in time (README.md says by when).
 10. Giving back at the reading of the grant leaves the vCPU with exactly the credit that it would have if it had been granted only what it used.
 11. A hypervisor that gives nothing back gets the answers that it got before it could, and builds unchanged.
 
