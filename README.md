@@ -146,9 +146,9 @@ These hold for a bucket that `new` made, with any limits, frequency and readings
 - The reading to wait for is exact. Left alone, the same request is granted then or at any later reading, and at no earlier one. After never, no reading would do.
 
 **Giving back**
-- At the reading of the grant, all of the unused units come back, and the vCPU has exactly the credit that it would have if it had been granted only what it used. It has that credit after giving back at a later reading too, if nothing else reached the bucket in between.
-- In every case, the credit rises by the units given back, or by what can still come back if that's less. That's what requests were charged, less what has come back and what would have spilled. The answer is the rise in whole units, and never more than was given back.
-- What can still come back has no effect on whether a hypercall or a request is granted, or on what it's charged.
+- If nothing else has reached the bucket since the grant, the vCPU is left with exactly the credit that it would have if it had been granted only what it used. If it's also still the grant's reading, all of the unused units come back.
+- Whatever has happened since, the credit rises by the units given back, up to a limit: what requests were charged, less what has already come back or would have spilled over the cap. The answer is the rise in whole units, and never more than was given back.
+- Until units are given back, they make no difference to whether a hypercall or a request is granted, or to what it's charged.
 
 **A noisy guest**
 - Over any stretch of time, however it mixes requests and ordinary hypercalls, it gets no more units than the burst that it had at the start, plus what each rate earned while it was in force. So changing the limits never hands out a unit.
@@ -161,11 +161,11 @@ These hold for a bucket that `new` made, with any limits, frequency and readings
 
 **A busy guest,** while its limits aren't changed, is served every whole call that its rate earns from its first call to its last, if either of these holds:
 - Its burst is at least 2, and its calls are never more than 1/rate seconds apart.
-- It calls until it's throttled, and always comes back before its rate has earned more than its burst less 1. Then it also gets all the calls that it had in credit.
+- It calls until it's throttled, each time at a single reading, and always comes back before its rate has earned more than its burst less 1. Then it also gets all the calls that it had in credit.
 
-**A parked guest,** while its limits aren't changed and its burst is as advised, loses none of its rate. What it's been granted, less what it gave back, and what's still in its bucket add up to at least the units that it had in credit, plus every whole unit earned from its first request to the bucket's last reading, if either of these holds:
-- It gives nothing back, repeats one request until it must wait, each time at a single reading, and comes back at the reading that it was given, or less than a step and the timer's lateness after. Then what's still in its bucket is less than its least.
-- Its requests differ, or its work takes time, or stops early and the rest is given back before the next request. But each request and each giving back comes less than a step and the timer's lateness after the last reading that it was given, plus 1/rate seconds for each unit used since. Until it's first told to wait, it only has those 1/rate seconds.
+**A parked guest,** while its limits aren't changed and its burst is as advised, loses none of its rate. It keeps the units that `available_calls` showed before its first request, and every whole unit earned from that request to the bucket's last reading. Each was either granted and not given back, or is still in the bucket. That holds in either of these cases, where *on time* means less than a step plus the timer's lateness after the reading that it was last told to wait for:
+- It repeats one request until it must wait, each time at a single reading, and gives nothing back. It comes back on time, and not early. Then what's still in its bucket is less than its least.
+- Its requests differ, or its work takes time, or stops early and the rest is given back before the next request. Each request and each giving back is on time, allowing an extra 1/rate seconds for each unit used since the wait. The extra time is rounded down to whole ticks. Before its first wait, it has only the extra time, counted from its first request.
 
 **In true time,** on a clock whose readings lag by up to a step, and while the limits aren't changed:
 - A guest that starts with a full bucket, and leaves 1/rate seconds between calls, is never throttled if its burst is at least 1 more than a step earns.
@@ -178,7 +178,8 @@ These hold for a bucket that `new` made, with any limits, frequency and readings
 - They say nothing of a bucket that was neither made by `new` nor cleared, or of one that two threads use at once.
 - Each promise that a guest is served assumes that none of its calls is refused for an earlier reading.
 - The promises to quiet and busy guests are for one that makes no requests and gives nothing back meanwhile, since those change the same credit. The promise to a parked guest is for one that makes no ordinary hypercalls.
-- They take the hypervisor's word for what wasn't used. The noisy guest's count is the work really done only if each number is true, and is given back before that vCPU's next request.
+- They take the hypervisor's word for what wasn't used. The bound on a noisy guest only limits its real work if the hypervisor gives back true numbers, each one once, and before that vCPU's next request.
+- A unit counts when it's granted, however much later its work is done. So a guest that can put off granted work can do it together with its next burst.
 - They don't cover the hypervisor's timer, or its parking, waking and counting of entries. The example that does those is only tested.
 - They start again at each `new`, which hands out a full burst. So don't let a guest cause one, as by resetting its vCPU, and change limits with `set_limits`.
 - Across a change of limits, they don't cover a busy or parked guest's whole share, or the promises in true time. Lowering the cap drops credit on purpose.
