@@ -27,3 +27,37 @@ These look deliberate, and README.md or NOTES.md names most of them. Unless it s
 - **README.md's batch example fails every batch of 50 or more if the burst is below 50,** since its least is fixed. With a burst of 49, 50 to 512 is never granted, though a piece of 49 would be. So an operator who lowers a burst that far gives the guest errors, and doesn't just slow it.
 - **One false reading far in the future stops a vCPU until it gets a new bucket.** After a reading of 2^63, `decide`, `give_back` and `set_limits` refuse every true one.
 - **A burst that's too small loses rate with no warning.** With a burst of 1, a guest that makes its allowed 7 calls a second on a 3 GHz clock is served 4.
+
+## 2027-01-07, at 28fa76e
+**I found one bug, in the released header,** and no wrong answer from the limiter. This review looked where the first didn't, and didn't check README.md's proved sentences again.
+
+### The bug: including limiter.h replaces a hypervisor's own `assert`
+Make the release as README.md says. Build this, an entry point that calls `hypercall(99)`, limiter_rt.c and the archive, by gcc 12 with `-O2 -Wall -Wextra -Werror -ffreestanding -nostdlib -static`:
+
+```c
+_Noreturn void hv_panic(void);
+#define assert(c) ((c) ? (void)0 : hv_panic())
+#include "limiter.h"
+int hypercall(unsigned index) { assert(index < 8); return index; }
+```
+
+It should link and reach `hv_panic`, as it does without the `#include`, with or without `-DNDEBUG`. README.md says that the library needs no C library, and its header shouldn't change the hypervisor's own checks.
+- **With `-DNDEBUG`, the check is gone, with no warning,** and `hypercall` returns 99.
+- Without it, the link fails on an undefined `__assert_fail`.
+- Likewise, a hypervisor that declares its own `jmp_buf` doesn't compile.
+
+This takes a compiler that can find a C library's headers. With `-nostdinc` and just the compiler's own, the example works, but README.md doesn't ask for that.
+
+### What else I tried
+- **The arm64 Linux release,** with its disassembly translated to C, since I had no arm64 processor or emulator. It passed the demo, hosts/c/tests.c, and 50 million buckets at the edges of its long division, which isn't x86-64's. It kept the calling convention's saved registers and alignment, and took at most 96 bytes of stack. The rest of this list is on x86-64.
+- **Upgrading from 0af434a,** before giving back. Its three C callers build unchanged and pass, and both releases answered 30 million random steps alike. A bucket grew from 40 to 56 bytes, and an object that was compiled with the old header is refused at link time, even with LTO or `--gc-sections`.
+- **Every state of a small bucket,** with rates and bursts up to 5 and frequencies up to 7, under any mix of calls, requests, changes of limits and true giving back. In all 189,588, the credit was under or at the cap, and once the rest was given back, it was that of a twin charged only what was used.
+- **README.md's example as a whole hypervisor,** in 20,000 runs with clock steps up to 10 ms, late timers, work that takes time and stops early, and the advised burst. No unit was lost or gained. With an operator's thread changing the limits under a lock, also in mid-work, the guest never beat its rate, and ThreadSanitizer found nothing.
+- The demo under the address, undefined-behavior and thread sanitizers, with LTO, as a static PIE and as C99, and a link at a kernel's high address.
+
+### For the owner to decide
+These are besides the first review's. They follow from README.md, but could hurt. Unless it says otherwise, the rate is 100, the burst is 50 and the clock has 1000 ticks a second.
+- **In README.md's example, a reading that's one tick early drops what the call was for,** as when two processors' clocks differ slightly. Each only calls `report_clock_fault`, and tells its caller nothing more. After a hypercall at 100, `change_limits` to a burst of 0 at 99 is lost, and the guest is served at 101. After a grant of 50 at 100, `work_stopped` at 99 loses the 49 unused units. And `entries_to_do` at 99 neither parks the vCPU nor fails its batch, so no timer will resume it.
+- **Pausing a guest with a rate of 0 fails its parked batch,** in the same example. A guest is granted 50 at 0, and parked until 500. The rate is set to 0 at 100, which wakes it, and its hypercall fails with 50 entries done.
+- **With a rate of 0, raising the burst does nothing,** though it's answered `applied`. A guest that has spent a burst of 5 is still throttled a million ticks after it's raised to 100. So a fixed quota can't be topped up that way.
+- **On a coarse clock, a noisy guest gets more than its burst at once.** At 1000 a second, with the advised burst of 6 on a clock that moves every 4 ms, 10 calls are served just either side of a step. The bound is only in readings, and README.md gives none in true time.
