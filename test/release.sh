@@ -40,6 +40,13 @@ if [ "$(uname -m)" = x86_64 ]; then
   grep -q Bucket_decide archive.txt
   if grep -E '%([xyz]?mm[0-9]|st)' archive.txt; then exit 1; fi
 
+  # A hypervisor with no C library keeps its own assertion, whether or not C's are turned off.
+  for assertions in -DNDEBUG -UNDEBUG; do
+    cc -O2 -Wall -Wextra -Werror -ffreestanding -fno-stack-protector -nostdlib -static $assertions \
+      -iquote dist/c hosts/c/own_checks.c dist/c/limiter_rt.c dist/c/liblimiter.a -o own_checks
+    ./own_checks
+  done
+
   # README.md gives the header's stack sizes, and its warning.
   defined() { sed -n "s/^#define $1 //p" dist/c/limiter.h; }
   others=$(sed -n '/Bucket.request/d; /Bucket.give_back/d; s/.*frames take about \([0-9]*\) .*/\1/p' dist/c/limiter.h | sort -n | tail -n 1)
