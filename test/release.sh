@@ -18,6 +18,8 @@ dist/demo | diff -u test/demo.expected -
 readme_block text >beginning.txt
 head -n "$(wc -l <beginning.txt)" test/demo.expected | diff -u beginning.txt -
 
+sh hosts/c/check_header.sh dist/c
+
 # Builds its C example with the given flags, and runs it.
 run_example() {
   for source in hosts/c/readme_test.c dist/c/limiter_rt.c; do
