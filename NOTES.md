@@ -18,6 +18,7 @@ The ticket on giving back says that the units go back into the credit. Where tha
 9. A guest that asks until it must wait, and comes back when it's told, loses none of its rate, if its burst is as README.md advises and its limits don't change. That holds if its work stops early too, so long as it gives back the rest in time (README.md says by when).
 10. Giving back at the reading of the grant leaves the vCPU with exactly the credit that it would have if it had been granted only what it used.
 11. A hypervisor that gives nothing back gets the answers that it got before it could, and builds unchanged.
+12. A hypervisor that follows README.md keeps its own checks and names, in every build. One that builds without README.md's step for that still builds unchanged.
 
 ## Other rules
 - A reading equal to the last one is accepted, and earns nothing.

@@ -7,6 +7,7 @@ The demo, hosts/c/demo.c, simulates a busy guest, a quiet one, and a batching on
 
 ```sh
 stet release limiter.stet --lib c --freestanding -o dist/c
+sh hosts/c/trim_header.sh dist/c
 cc -O2 -iquote dist/c hosts/c/demo.c dist/c/limiter_rt.c dist/c/liblimiter.a -o dist/demo
 dist/demo
 ```
@@ -18,6 +19,10 @@ First second, at 1000 calls a second with a burst of 200
   busy   served 1199  throttled 98801  refused 0  credit   0
   quiet  served   50  throttled     0  refused 0  credit 199
 ```
+
+**Run trim_header.sh after every release, or the hypervisor can lose its own checks.** As Stet writes it, the header includes any `<assert.h>` and `<setjmp.h>` that the compiler can find, even under `-ffreestanding`, and that replaces a hypervisor's own `assert`. With `-DNDEBUG` its checks then vanish with no warning. Without, it may fail to link on `__assert_fail`, and its own `jmp_buf` or `static_assert` may clash.
+
+Once it's trimmed, the header's own names all begin with `limiter_`, so a file that wants the C library's `assert` has to include that itself. It still includes `<stdbool.h>`, `<stddef.h>` and `<stdint.h>`, which come with the compiler. Take `bool`, `uint64_t` and their other names from those, since a different definition of one would clash.
 
 In a hypervisor, compile limiter_rt.c with `-ffreestanding`. If you build for x86-64 without SSE, add `'-D__builtin_ia32_stmxcsr()=0'` wherever the header is included. The header names that builtin, though this library never uses it.
 
@@ -185,14 +190,14 @@ These hold for a bucket that `new` made, with any limits, frequency and readings
 - Across a change of limits, they don't cover a busy or parked guest's whole share, or the promises in true time. Lowering the cap drops credit on purpose.
 
 ## What's only tested
-test/hosts.sh calls the built library from C, and checks that:
+test/hosts.sh calls the built library from C, through the header as Stet writes it, and checks that:
 - the machine code agrees with a model on twelve million random steps, with requests and giving back among them, and numbers of every size
 - a request's time doesn't grow with its cost or its wait: a million of the largest are answered within seconds. The same goes for giving back
 - a bucket of all zero bytes is a cleared one, and serves nothing
 - vCPUs on separate threads each get exactly their share
 - the demo prints what it should, and the library needs no outside symbol.
 
-test/release.sh runs this page's commands and its C examples, and checks that the released header lists no claim as unproved. On x86-64, it also runs the examples built without SSE, and checks that the library's machine code names no vector or x87 register, and that this page gives the header's stack sizes and its warning.
+test/release.sh runs this page's commands and its C examples, and checks that the released header lists no claim as unproved. It checks that the trimmed header leaves a hypervisor's names alone, in freestanding and hosted builds, with and without `-DNDEBUG`. On x86-64, it also runs a hypervisor that has its own `assert` and no C library, runs the examples built without SSE, and checks that the library's machine code names no vector or x87 register, and that this page gives the header's stack sizes and its warning.
 
 ## What's checked at run time, and what isn't
 The header's `set_limits` stops the process if its `limits` pointer points into the bucket, which takes a cast. Nothing checks that the hypervisor passes valid pointers, a valid bucket or true readings, that what it gives back wasn't used, or that it obeys the verdict. The library hasn't been run inside a real hypervisor.
