@@ -7,7 +7,7 @@
 #define MILLISECOND (SECOND / 1000)
 
 // What the example has asked of the hypervisor.
-static struct { unsigned clock_faults, parks, wakes, failures; uint64_t timer; } seen;
+static struct seen { unsigned clock_faults, parks, wakes, failures; uint64_t timer; } seen;
 
 #define UNUSED __attribute__((unused))
 void report_clock_fault(UNUSED struct vcpu *vcpu) { seen.clock_faults++; }
@@ -76,9 +76,50 @@ static void a_batch_gives_back_the_entries_that_it_did_not_get_to(void) {
   assert(!may_serve(&vcpu, 52 * MILLISECOND) && seen.clock_faults == 1);
 }
 
+static limiter_Limits limits_of(uint32_t calls_per_second, uint32_t burst) {
+  return (limiter_Limits){.calls_per_second = calls_per_second, .burst = burst};
+}
+
+// Returns a vCPU whose bucket is full at 0, on a clock of 1000 ticks a second, and clears `seen`.
+static struct vcpu vcpu_with(uint32_t calls_per_second, uint32_t burst) {
+  struct vcpu vcpu;
+  assert(start_vcpu(&vcpu, 1000, 0));
+  change_limits(&vcpu, limits_of(calls_per_second, burst), 0);
+  assert(limiter_Bucket_available_calls(&vcpu.bucket) == burst);
+  seen = (struct seen){0};
+  return vcpu;
+}
+
+static void an_early_change_of_limits_can_be_repeated(void) {
+  struct vcpu vcpu = vcpu_with(100, 50);
+  assert(may_serve(&vcpu, 100));
+  assert(!change_limits(&vcpu, limits_of(100, 0), 99) && seen.clock_faults == 1);
+  assert(change_limits(&vcpu, limits_of(100, 0), 100));
+  assert(!may_serve(&vcpu, 101) && seen.clock_faults == 1);
+}
+
+static void an_early_giving_back_can_be_repeated(void) {
+  struct vcpu vcpu = vcpu_with(100, 50);
+  assert(entries_to_do(&vcpu, 512, 100) == 50);
+  assert(!work_stopped(&vcpu, 50, 1, 99) && seen.clock_faults == 1);
+  assert(work_stopped(&vcpu, 50, 1, 100) && seen.clock_faults == 1);
+  assert(limiter_Bucket_available_calls(&vcpu.bucket) == 49);
+}
+
+static void an_early_batch_asks_again(void) {
+  struct vcpu vcpu = vcpu_with(100, 50);
+  assert(may_serve(&vcpu, 100));
+  assert(entries_to_do(&vcpu, 10, 99) == 0 && seen.clock_faults == 1 && seen.failures == 0);
+  assert(seen.parks == 1 && seen.timer == 100);
+  assert(entries_to_do(&vcpu, 10, 100) == 10);
+}
+
 int main(void) {
   ordinary_hypercalls_are_rationed();
   a_batching_vcpu_is_parked_and_woken();
   a_batch_gives_back_the_entries_that_it_did_not_get_to();
+  an_early_change_of_limits_can_be_repeated();
+  an_early_giving_back_can_be_repeated();
+  an_early_batch_asks_again();
   return 0;
 }
