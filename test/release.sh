@@ -20,13 +20,15 @@ head -n "$(wc -l <beginning.txt)" test/demo.expected | diff -u beginning.txt -
 
 sh hosts/c/check_header.sh dist/c
 
-# Builds its C example with the given flags, and runs it.
+# Builds its C example with the given flags, and runs its tests.
 run_example() {
-  for source in hosts/c/readme_test.c dist/c/limiter_rt.c; do
+  for source in hosts/c/readme_test.c hosts/c/readme_runs.c dist/c/limiter_rt.c; do
     cc -O2 -Wall -Wextra -Werror -ffreestanding "$@" -iquote . -iquote dist/c -c "$source"
   done
-  cc readme_test.o limiter_rt.o dist/c/liblimiter.a -o readme_test
-  ./readme_test
+  for tests in readme_test readme_runs; do
+    cc $tests.o limiter_rt.o dist/c/liblimiter.a -o $tests
+    ./$tests
+  done
 }
 
 readme_block c >example.c

@@ -1,0 +1,155 @@
+// Runs README.md's C example as a hypervisor would, with drawn batches, limits and readings. It
+// checks that nothing the example is asked for is lost, and that every batch can finish.
+// test/release.sh copies the example to example.c.
+
+#include "example.c"
+#include <assert.h>
+#include <string.h>
+
+static struct vcpu guest;
+static uint32_t entries_left;
+static enum { running, parked_with_timer, failed } state;
+static uint64_t timer;
+static unsigned clock_faults;
+
+// This is charged for just what the example says it has done, so the guest's bucket has to match.
+static limiter_Bucket twin;
+static uint64_t last_reading;
+
+#define UNUSED __attribute__((unused))
+void report_clock_fault(UNUSED struct vcpu *vcpu) { clock_faults++; }
+void fail_hypercall(UNUSED struct vcpu *vcpu) { state = failed; }
+void wake(UNUSED struct vcpu *vcpu) { if (state != failed) state = running; }
+void park_until(UNUSED struct vcpu *vcpu, uint64_t reading) {
+  state = parked_with_timer, timer = reading;
+}
+
+// This is xorshift, with a fixed seed so that a failure repeats.
+static uint64_t random_bits(void) {
+  static uint64_t bits = 1;
+  bits ^= bits << 13;
+  bits ^= bits >> 7;
+  bits ^= bits << 17;
+  return bits;
+}
+
+// Returns a number of up to `bits` bits, and half the time one that's near the size of a piece.
+static uint64_t random_number(unsigned bits) {
+  if (random_bits() % 2 == 0) return random_bits() % 100;
+  uint64_t mask = UINT64_MAX >> (63 - random_bits() % bits);
+  return random_bits() % 4 == 0 ? mask : random_bits() & mask;
+}
+
+static uint64_t at_least(uint64_t low, uint64_t number) { return number < low ? low : number; }
+
+static limiter_Limits random_limits(void) {
+  limiter_Limits limits;
+  limits.calls_per_second = at_least(1, random_number(32));
+  limits.burst = at_least(50, random_number(32));
+  return limits;
+}
+
+// One in four is early, by a tick or by much more.
+static uint64_t random_reading(void) {
+  switch (random_bits() % 8) {
+    case 0: return last_reading - (last_reading > 0);
+    case 1: return last_reading - random_number(40) % (last_reading + 1);
+    case 2: return last_reading;
+    default: return last_reading + random_number(40);
+  }
+}
+
+// Checks a call that the example has had at `now`, and returns whether it should have been done.
+static bool check_reading(uint64_t now) {
+  bool is_early = now < last_reading;
+  assert(clock_faults == is_early);
+  assert(memcmp(&guest.bucket, &twin, sizeof twin) == 0);
+  clock_faults = 0;
+  if (!is_early) last_reading = now;
+  return !is_early;
+}
+
+static void make_hypercall(uint64_t now) {
+  assert(may_serve(&guest, now) == (limiter_Bucket_decide(&twin, now) == limiter_Verdict_serve));
+  check_reading(now);
+}
+
+static bool try_change(limiter_Limits limits, uint64_t now) {
+  bool is_done = change_limits(&guest, limits, now);
+  if (is_done) limiter_Bucket_set_limits(&twin, &limits, now);
+  assert(is_done == check_reading(now));
+  assert(!is_done || state == running);
+  return is_done;
+}
+
+static bool try_giving_back(uint32_t granted, uint32_t tried, uint64_t now) {
+  bool is_done = work_stopped(&guest, granted, tried, now);
+  if (is_done) limiter_Bucket_give_back(&twin, granted - tried, now);
+  assert(is_done == check_reading(now));
+  return is_done;
+}
+
+// Has the batch ask at `now`, and returns what it's granted.
+static uint32_t ask(uint64_t now) {
+  state = running;
+  uint32_t granted = entries_to_do(&guest, entries_left, now);
+
+  // It either has work to do, or has something to resume it.
+  assert(state != failed);
+  assert((granted > 0) == (state == running));
+  assert(state != parked_with_timer || timer > now);
+
+  uint32_t piece = entries_left < 50 ? entries_left : 50;
+  limiter_Answer answer = limiter_Bucket_request(&twin, piece, entries_left, now);
+  assert(granted == (answer.kind == limiter_Answer_granted ? answer.granted : 0));
+  if (answer.kind == limiter_Answer_wait_until) {
+    assert(state == parked_with_timer && timer == answer.wait_until);
+  }
+
+  // A refused batch asks again as soon as its reading could be accepted.
+  if (!check_reading(now)) assert(state == parked_with_timer && timer <= last_reading);
+  return granted;
+}
+
+// The work may stop early, and the limits may change while it runs.
+static void work(uint32_t granted) {
+  uint32_t tried = random_bits() % 2 == 0 ? granted : random_bits() % granted;
+  if (random_bits() % 4 == 0) try_change(random_limits(), random_reading());
+  while (!try_giving_back(granted, tried, random_reading())) {}
+  entries_left -= tried;
+}
+
+static void start(uint64_t ticks_per_second, uint64_t now) {
+  assert(start_vcpu(&guest, ticks_per_second, now));
+  twin = guest.bucket, last_reading = now;
+}
+
+// With only its timers to resume it, the batch does all that's left.
+static void finish(void) {
+  while (entries_left > 0) {
+    entries_left -= ask(state == parked_with_timer ? at_least(last_reading, timer) : last_reading);
+  }
+}
+
+int main(void) {
+  for (int run = 0; run < 20000; run++) {
+    uint64_t ticks_per_second = at_least(1, random_number(32));
+    start(ticks_per_second, random_number(40));
+
+    for (int step = 0; step < 50; step++) {
+      if (entries_left == 0) entries_left = at_least(1, random_number(10));
+      uint64_t now = random_reading();
+      switch (random_bits() % 8) {
+        case 0: try_change(random_limits(), now); break;
+        case 1: make_hypercall(now); break;
+        default: {
+          uint32_t granted = ask(state == parked_with_timer && random_bits() % 2 ? timer : now);
+          if (granted > 0) work(granted);
+        }
+      }
+    }
+
+    finish();
+  }
+  return 0;
+}
