@@ -19,6 +19,7 @@ The ticket on giving back says that the units go back into the credit. Where tha
 10. Giving back at the reading of the grant leaves the vCPU with exactly the credit that it would have if it had been granted only what it used.
 11. A hypervisor that gives nothing back gets the answers that it got before it could, and builds unchanged.
 12. A hypervisor that follows README.md keeps its own checks and names, in every build. One that builds without README.md's step for that still builds unchanged.
+13. In README.md's example, an early reading is refused and reported, but loses nothing. The caller of a change of limits or a giving back is told that it wasn't done, and a batch asks again without waiting for a change of limits.
 
 ## Other rules
 - A reading equal to the last one is accepted, and earns nothing.

@@ -99,29 +99,37 @@ uint32_t entries_to_do(struct vcpu *vcpu, uint32_t entries_left, uint64_t now) {
     case limiter_Answer_wait_until: park_until(vcpu, answer.wait_until); break;
     case limiter_Answer_never_granted:
     case limiter_Answer_invalid: fail_hypercall(vcpu); break;
-    case limiter_Answer_clock_went_backwards: report_clock_fault(vcpu); break;
+    case limiter_Answer_clock_went_backwards:
+      park_until(vcpu, now + 1);  // This can't wrap, since there has been a later reading.
+      report_clock_fault(vcpu);
+      break;
   }
   return 0;
 }
 
 // Gives back the granted entries that the work didn't get to, because one failed or the vCPU was
 // preempted. `tried` is at most `granted`, and includes an entry that failed.
-void work_stopped(struct vcpu *vcpu, uint32_t granted, uint32_t tried, uint64_t now) {
+// Returns false if it wasn't done. Repeat it then, with a fresh reading, before the next request.
+bool work_stopped(struct vcpu *vcpu, uint32_t granted, uint32_t tried, uint64_t now) {
   limiter_Refund refund = limiter_Bucket_give_back(&vcpu->bucket, granted - tried, now);
   if (refund.kind == limiter_Refund_clock_went_backwards) report_clock_fault(vcpu);
+  return refund.kind == limiter_Refund_came_back;
 }
 
-void change_limits(struct vcpu *vcpu, limiter_Limits limits, uint64_t now) {
-  if (limiter_Bucket_set_limits(&vcpu->bucket, &limits, now) == limiter_LimitsChange_applied) {
-    wake(vcpu);  // Its timer was set for the old limits.
-  } else {
+// Returns false if it wasn't done, so the old limits still hold. Repeat it with a fresh reading.
+bool change_limits(struct vcpu *vcpu, limiter_Limits limits, uint64_t now) {
+  if (limiter_Bucket_set_limits(&vcpu->bucket, &limits, now) != limiter_LimitsChange_applied) {
     report_clock_fault(vcpu);
+    return false;
   }
+  wake(vcpu);  // It was parked under the old limits.
+  return true;
 }
 ```
 
 - **Set the burst to at least the largest least, plus what the rate earns in one step of the clock and the timer's lateness together,** rounded up. Otherwise the bucket can fill while the vCPU is parked, and it gets less than its rate. Lateness is the longest that a vCPU takes to ask again, once the clock has reached the reading that it was given. For a least of 50, at 1000 a second, with a timer up to 2 ms late, that's a burst of 53 on a cycle counter, and 56 on a nanosecond clock that moves every 4 ms. If the advice for ordinary hypercalls gives more, use that.
 - **After a change of limits, wake a parked vCPU to ask again.** Its reading may now be too early or too late, or the answer may be never. The same goes for a new bucket. Ask and park under the same lock as `set_limits` and the waking, or a change that comes between the two is missed.
+- **If a change of limits or a giving back is refused, repeat it with a fresh reading.** A reading can be a tick early, as when two processors' clocks differ slightly, and then the call has done nothing. Until it's repeated, a guest that was to be blocked is still served, or its unused units are still spent. A refused batch asks again by itself, a tick later. If the refusals go on, make a new bucket, and then repeat the change of limits.
 - A woken vCPU always has to ask again, since nothing was reserved for it. If it's woken too soon, it's given the same reading.
 - Invalid, wait and never cost nothing, so a guest can repeat them as freely as throttled calls. Do none of the work before it's granted.
 

@@ -38,9 +38,10 @@ static void a_batching_vcpu_is_parked_and_woken(void) {
   assert(entries_to_do(&vcpu, 57, seen.timer) == 50);
   assert(entries_to_do(&vcpu, 7, seen.timer) == 0 && seen.timer == 57 * MILLISECOND);
 
-  // A backwards clock is reported, and parks or wakes nobody.
+  // A backwards clock is reported. It parks a batch for a tick, and wakes nobody.
   limiter_Limits faster = {.calls_per_second = 7000, .burst = 49};
-  assert(entries_to_do(&vcpu, 7, 0) == 0 && seen.clock_faults == 1 && seen.parks == 2);
+  assert(entries_to_do(&vcpu, 7, 0) == 0 && seen.clock_faults == 1);
+  assert(seen.parks == 3 && seen.timer == 1);
   change_limits(&vcpu, faster, 0);
   assert(seen.clock_faults == 2 && seen.wakes == 0);
 
@@ -51,7 +52,7 @@ static void a_batching_vcpu_is_parked_and_woken(void) {
 
   // An empty batch, and a piece that's larger than the burst.
   assert(entries_to_do(&vcpu, 0, SECOND) == 0 && entries_to_do(&vcpu, 512, SECOND) == 0);
-  assert(seen.failures == 2 && seen.parks == 3 && seen.clock_faults == 2);
+  assert(seen.failures == 2 && seen.parks == 4 && seen.clock_faults == 2);
 }
 
 static void a_batch_gives_back_the_entries_that_it_did_not_get_to(void) {
