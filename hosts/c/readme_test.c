@@ -115,6 +115,34 @@ static void an_early_batch_asks_again(void) {
   assert(entries_to_do(&vcpu, 10, 100) == 10);
 }
 
+static void a_small_burst_only_slows_a_batch(void) {
+  struct vcpu vcpu = vcpu_with(100, 49);
+  uint32_t left = 512;
+  for (uint64_t piece = 0; piece < 10; piece++) {
+    assert(seen.timer == 490 * piece && entries_to_do(&vcpu, left, seen.timer) == 49);
+    assert(work_stopped(&vcpu, 49, 49, seen.timer));
+    left -= 49;
+    assert(entries_to_do(&vcpu, left, seen.timer) == 0);
+  }
+  assert(seen.timer == 4630 && entries_to_do(&vcpu, left, 4630) == 22);
+  assert(seen.parks == 10 && seen.failures == 0);
+}
+
+// Returns a vCPU that was granted 50 of 512 entries at 0, and is parked until 500.
+static struct vcpu parked_vcpu(void) {
+  struct vcpu vcpu = vcpu_with(100, 50);
+  assert(entries_to_do(&vcpu, 512, 0) == 50 && work_stopped(&vcpu, 50, 50, 0));
+  assert(entries_to_do(&vcpu, 462, 0) == 0 && seen.parks == 1 && seen.timer == 500);
+  return vcpu;
+}
+
+static void a_parked_batch_can_be_slowed(void) {
+  struct vcpu vcpu = parked_vcpu();
+  assert(change_limits(&vcpu, limits_of(100, 20), 100) && seen.wakes == 1);
+  assert(entries_to_do(&vcpu, 462, 100) == 0 && seen.parks == 2 && seen.timer == 200);
+  assert(entries_to_do(&vcpu, 462, 200) == 20 && seen.failures == 0);
+}
+
 int main(void) {
   ordinary_hypercalls_are_rationed();
   a_batching_vcpu_is_parked_and_woken();
@@ -122,5 +150,7 @@ int main(void) {
   an_early_change_of_limits_can_be_repeated();
   an_early_giving_back_can_be_repeated();
   an_early_batch_asks_again();
+  a_small_burst_only_slows_a_batch();
+  a_parked_batch_can_be_slowed();
   return 0;
 }
