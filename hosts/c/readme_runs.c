@@ -15,6 +15,7 @@ static unsigned clock_faults;
 // This is charged for just what the example says it has done, so the guest's bucket has to match.
 static limiter_Bucket twin;
 static uint64_t last_reading;
+static uint32_t burst;
 
 #define UNUSED __attribute__((unused))
 void report_clock_fault(UNUSED struct vcpu *vcpu) { clock_faults++; }
@@ -45,7 +46,7 @@ static uint64_t at_least(uint64_t low, uint64_t number) { return number < low ? 
 static limiter_Limits random_limits(void) {
   limiter_Limits limits;
   limits.calls_per_second = at_least(1, random_number(32));
-  limits.burst = at_least(50, random_number(32));
+  limits.burst = at_least(1, random_number(32));
   return limits;
 }
 
@@ -76,7 +77,7 @@ static void make_hypercall(uint64_t now) {
 
 static bool try_change(limiter_Limits limits, uint64_t now) {
   bool is_done = change_limits(&guest, limits, now);
-  if (is_done) limiter_Bucket_set_limits(&twin, &limits, now);
+  if (is_done) limiter_Bucket_set_limits(&twin, &limits, now), burst = limits.burst;
   assert(is_done == check_reading(now));
   assert(!is_done || state == running);
   return is_done;
@@ -99,7 +100,9 @@ static uint32_t ask(uint64_t now) {
   assert((granted > 0) == (state == running));
   assert(state != parked_with_timer || timer > now);
 
-  uint32_t piece = entries_left < 50 ? entries_left : 50;
+  // Its smallest piece is the largest, up to 50, that the batch has and the bucket can hold.
+  uint32_t piece = 50;
+  while (piece > entries_left || piece > burst) piece--;
   limiter_Answer answer = limiter_Bucket_request(&twin, piece, entries_left, now);
   assert(granted == (answer.kind == limiter_Answer_granted ? answer.granted : 0));
   if (answer.kind == limiter_Answer_wait_until) {
@@ -121,7 +124,7 @@ static void work(uint32_t granted) {
 
 static void start(uint64_t ticks_per_second, uint64_t now) {
   assert(start_vcpu(&guest, ticks_per_second, now));
-  twin = guest.bucket, last_reading = now;
+  twin = guest.bucket, last_reading = now, burst = limiter_Bucket_available_calls(&twin);
 }
 
 // With only its timers to resume it, the batch does all that's left.
@@ -142,6 +145,7 @@ int main(void) {
       switch (random_bits() % 8) {
         case 0: try_change(random_limits(), now); break;
         case 1: make_hypercall(now); break;
+        case 2: if (random_bits() % 4 == 0) start(ticks_per_second, now); break;
         default: {
           uint32_t granted = ask(state == parked_with_timer && random_bits() % 2 ? timer : now);
           if (granted > 0) work(granted);
