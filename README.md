@@ -34,15 +34,20 @@ In a hypervisor, compile limiter_rt.c with `-ffreestanding`. If you build for x8
 ```c
 #include "limiter.h"
 
-struct vcpu { limiter_Bucket bucket; };
+struct vcpu {
+  limiter_Bucket bucket;
+  uint32_t burst;  // The bucket's, for sizing a batch's pieces. Set it wherever the limits are set.
+};
 
 void report_clock_fault(struct vcpu *vcpu);  // The hypervisor provides this.
 
 bool start_vcpu(struct vcpu *vcpu, uint64_t ticks_per_second, uint64_t now) {
   limiter_Limits limits = {.calls_per_second = 1000, .burst = 200};
   limiter_BucketOrNone made = limiter_Bucket_new(&limits, ticks_per_second, now);
-  if (made.is_some) vcpu->bucket = made.value;
-  return made.is_some;
+  if (!made.is_some) return false;
+  vcpu->bucket = made.value;
+  vcpu->burst = limits.burst;
+  return true;
 }
 
 bool may_serve(struct vcpu *vcpu, uint64_t now) {
@@ -92,7 +97,11 @@ void fail_hypercall(struct vcpu *vcpu);  // Returns an error to the guest.
 // Returns how many of a batch's entries to do now, at a unit each. Call it again for the rest,
 // after `work_stopped` if any were granted, or when the vCPU is woken.
 uint32_t entries_to_do(struct vcpu *vcpu, uint32_t entries_left, uint64_t now) {
-  uint32_t least = entries_left < 50 ? entries_left : 50;  // The last piece may be smaller.
+  // The smallest piece is 50, or the burst or the entries left if either is smaller.
+  uint32_t least = 50;
+  if (least > vcpu->burst) least = vcpu->burst;
+  if (least > entries_left) least = entries_left;
+
   limiter_Answer answer = limiter_Bucket_request(&vcpu->bucket, least, entries_left, now);
   switch (answer.kind) {
     case limiter_Answer_granted: return answer.granted;
@@ -122,12 +131,13 @@ bool change_limits(struct vcpu *vcpu, limiter_Limits limits, uint64_t now) {
     report_clock_fault(vcpu);
     return false;
   }
+  vcpu->burst = limits.burst;
   wake(vcpu);  // It was parked under the old limits.
   return true;
 }
 ```
 
-- **Set the burst to at least the largest least, plus what the rate earns in one step of the clock and the timer's lateness together,** rounded up. Otherwise the bucket can fill while the vCPU is parked, and it gets less than its rate. Lateness is the longest that a vCPU takes to ask again, once the clock has reached the reading that it was given. For a least of 50, at 1000 a second, with a timer up to 2 ms late, that's a burst of 53 on a cycle counter, and 56 on a nanosecond clock that moves every 4 ms. If the advice for ordinary hypercalls gives more, use that.
+- **Set the burst to at least the largest least, plus what the rate earns in one step of the clock and the timer's lateness together,** rounded up. Otherwise the bucket can fill while the vCPU is parked, and it gets less than its rate. Lateness is the longest that a vCPU takes to ask again, once the clock has reached the reading that it was given. For a least of 50, at 1000 a second, with a timer up to 2 ms late, that's a burst of 53 on a cycle counter, and 56 on a nanosecond clock that moves every 4 ms. If the advice for ordinary hypercalls gives more, use that. In the example, a burst below 50 makes the pieces smaller, so the guest is only slower.
 - **After a change of limits, wake a parked vCPU to ask again.** Its reading may now be too early or too late, or the answer may be never. The same goes for a new bucket. Ask and park under the same lock as `set_limits` and the waking, or a change that comes between the two is missed.
 - **If a change of limits or a giving back is refused, repeat it with a fresh reading.** A reading can be a tick early, as when two processors' clocks differ slightly, and then the call has done nothing. Until it's repeated, a guest that was to be blocked is still served, or its unused units are still spent. A refused batch asks again by itself, a tick later. If the refusals go on, make a new bucket, and then repeat the change of limits.
 - A woken vCPU always has to ask again, since nothing was reserved for it. If it's woken too soon, it's given the same reading.

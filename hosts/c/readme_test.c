@@ -50,9 +50,9 @@ static void a_batching_vcpu_is_parked_and_woken(void) {
   assert(entries_to_do(&vcpu, 7, 50 * MILLISECOND) == 0 && seen.timer == 51 * MILLISECOND);
   assert(entries_to_do(&vcpu, 7, seen.timer) == 7 && seen.failures == 0);
 
-  // An empty batch, and a piece that's larger than the burst.
-  assert(entries_to_do(&vcpu, 0, SECOND) == 0 && entries_to_do(&vcpu, 512, SECOND) == 0);
-  assert(seen.failures == 2 && seen.parks == 4 && seen.clock_faults == 2);
+  // An empty batch fails, and one that's larger than the burst is cut to fit.
+  assert(entries_to_do(&vcpu, 0, SECOND) == 0 && entries_to_do(&vcpu, 512, SECOND) == 49);
+  assert(seen.failures == 1 && seen.parks == 4 && seen.clock_faults == 2);
 }
 
 static void a_batch_gives_back_the_entries_that_it_did_not_get_to(void) {
