@@ -7,11 +7,12 @@
 #define MILLISECOND (SECOND / 1000)
 
 // What the example has asked of the hypervisor.
-static struct seen { unsigned clock_faults, parks, wakes, failures; uint64_t timer; } seen;
+static struct seen { unsigned clock_faults, parks, pauses, wakes, failures; uint64_t timer; } seen;
 
 #define UNUSED __attribute__((unused))
 void report_clock_fault(UNUSED struct vcpu *vcpu) { seen.clock_faults++; }
 void park_until(UNUSED struct vcpu *vcpu, uint64_t reading) { seen.parks++, seen.timer = reading; }
+void park(UNUSED struct vcpu *vcpu) { seen.pauses++; }
 void wake(UNUSED struct vcpu *vcpu) { seen.wakes++; }
 void fail_hypercall(UNUSED struct vcpu *vcpu) { seen.failures++; }
 
@@ -143,6 +144,30 @@ static void a_parked_batch_can_be_slowed(void) {
   assert(entries_to_do(&vcpu, 462, 200) == 20 && seen.failures == 0);
 }
 
+static void a_parked_batch_can_be_paused(limiter_Limits paused, uint64_t resumed_at) {
+  struct vcpu vcpu = parked_vcpu();
+  assert(change_limits(&vcpu, paused, 100) && seen.wakes == 1);
+  assert(entries_to_do(&vcpu, 462, 100) == 0 && seen.pauses == 1 && seen.parks == 1);
+
+  assert(change_limits(&vcpu, limits_of(100, 50), 5000) && seen.wakes == 2);
+  assert(entries_to_do(&vcpu, 462, 5000) == 0 && seen.parks == 2 && seen.timer == resumed_at);
+  assert(entries_to_do(&vcpu, 462, resumed_at) == 50 && seen.failures == 0);
+}
+
+static void a_new_bucket_wakes_a_paused_batch(void) {
+  struct vcpu vcpu = vcpu_with(100, 0);
+  assert(entries_to_do(&vcpu, 512, 0) == 0 && seen.pauses == 1);
+  assert(!start_vcpu(&vcpu, 0, 100) && seen.wakes == 0);
+  assert(start_vcpu(&vcpu, 1000, 100) && seen.wakes == 1);
+  assert(entries_to_do(&vcpu, 512, 100) == 200 && seen.failures == 0);
+}
+
+static void an_empty_batch_fails_even_while_paused(void) {
+  struct vcpu no_rate = vcpu_with(0, 50), no_burst = vcpu_with(100, 0);
+  assert(entries_to_do(&no_rate, 0, 0) == 0 && entries_to_do(&no_burst, 0, 0) == 0);
+  assert(seen.failures == 2 && seen.parks == 0 && seen.pauses == 0);
+}
+
 int main(void) {
   ordinary_hypercalls_are_rationed();
   a_batching_vcpu_is_parked_and_woken();
@@ -152,5 +177,9 @@ int main(void) {
   an_early_batch_asks_again();
   a_small_burst_only_slows_a_batch();
   a_parked_batch_can_be_slowed();
+  a_parked_batch_can_be_paused(limits_of(0, 50), 5400);
+  a_parked_batch_can_be_paused(limits_of(100, 0), 5500);
+  a_new_bucket_wakes_a_paused_batch();
+  an_empty_batch_fails_even_while_paused();
   return 0;
 }
