@@ -8,7 +8,7 @@
 
 static struct vcpu guest;
 static uint32_t entries_left;
-static enum { running, parked_with_timer, failed } state;
+static enum { running, parked_with_timer, parked_without_timer, failed } state;
 static uint64_t timer;
 static unsigned clock_faults;
 
@@ -16,11 +16,13 @@ static unsigned clock_faults;
 static limiter_Bucket twin;
 static uint64_t last_reading;
 static uint32_t burst;
+static bool is_cleared;
 
 #define UNUSED __attribute__((unused))
 void report_clock_fault(UNUSED struct vcpu *vcpu) { clock_faults++; }
 void fail_hypercall(UNUSED struct vcpu *vcpu) { state = failed; }
 void wake(UNUSED struct vcpu *vcpu) { if (state != failed) state = running; }
+void park(UNUSED struct vcpu *vcpu) { state = parked_without_timer; }
 void park_until(UNUSED struct vcpu *vcpu, uint64_t reading) {
   state = parked_with_timer, timer = reading;
 }
@@ -45,16 +47,17 @@ static uint64_t at_least(uint64_t low, uint64_t number) { return number < low ? 
 
 static limiter_Limits random_limits(void) {
   limiter_Limits limits;
-  limits.calls_per_second = at_least(1, random_number(32));
-  limits.burst = at_least(1, random_number(32));
+  limits.calls_per_second = random_bits() % 8 == 0 ? 0 : random_number(32);
+  limits.burst = random_bits() % 8 == 0 ? 0 : random_number(32);
   return limits;
 }
 
-// One in four is early, by a tick or by much more.
+// One in four is early, by a tick or by much more, and a few are at the end of the clock.
 static uint64_t random_reading(void) {
+  if (random_bits() % 200 == 0) return UINT64_MAX - random_number(40);
   switch (random_bits() % 8) {
     case 0: return last_reading - (last_reading > 0);
-    case 1: return last_reading - random_number(40) % (last_reading + 1);
+    case 1: return last_reading - random_number(40) % at_least(1, last_reading);
     case 2: return last_reading;
     default: return last_reading + random_number(40);
   }
@@ -102,12 +105,15 @@ static uint32_t ask(uint64_t now) {
 
   // Its smallest piece is the largest, up to 50, that the batch has and the bucket can hold.
   uint32_t piece = 50;
-  while (piece > entries_left || piece > burst) piece--;
+  while (piece > entries_left || piece > at_least(1, burst)) piece--;
   limiter_Answer answer = limiter_Bucket_request(&twin, piece, entries_left, now);
   assert(granted == (answer.kind == limiter_Answer_granted ? answer.granted : 0));
   if (answer.kind == limiter_Answer_wait_until) {
     assert(state == parked_with_timer && timer == answer.wait_until);
   }
+
+  // It only goes without a timer if no reading would do.
+  assert((state == parked_without_timer) == (answer.kind == limiter_Answer_never_granted));
 
   // A refused batch asks again as soon as its reading could be accepted.
   if (!check_reading(now)) assert(state == parked_with_timer && timer <= last_reading);
@@ -123,13 +129,22 @@ static void work(uint32_t granted) {
 }
 
 static void start(uint64_t ticks_per_second, uint64_t now) {
-  assert(start_vcpu(&guest, ticks_per_second, now));
-  twin = guest.bucket, last_reading = now, burst = limiter_Bucket_available_calls(&twin);
+  assert(start_vcpu(&guest, ticks_per_second, now) && state == running);
+  twin = guest.bucket, last_reading = now, is_cleared = false;
+  burst = limiter_Bucket_available_calls(&twin);
 }
 
-// With only its timers to resume it, the batch does all that's left.
-static void finish(void) {
+// The batch does all that's left. Its timers are enough, unless it has none. Then it takes one
+// change to the slowest limits that aren't a pause, and a new bucket if its own can't use them.
+static void finish(uint64_t ticks_per_second) {
+  bool was_resumed = false;
   while (entries_left > 0) {
+    if (state == parked_without_timer) {
+      assert(!was_resumed);
+      was_resumed = true;
+      if (is_cleared || last_reading > INT64_MAX) start(ticks_per_second, 0);
+      assert(try_change((limiter_Limits){.calls_per_second = 1, .burst = 1}, last_reading));
+    }
     entries_left -= ask(state == parked_with_timer ? at_least(last_reading, timer) : last_reading);
   }
 }
@@ -138,6 +153,12 @@ int main(void) {
   for (int run = 0; run < 20000; run++) {
     uint64_t ticks_per_second = at_least(1, random_number(32));
     start(ticks_per_second, random_number(40));
+
+    // A vCPU's batch may also come before it has a bucket.
+    if (run % 10 == 0) {
+      memset(&guest, 0, sizeof guest);
+      twin = guest.bucket, last_reading = burst = 0, is_cleared = true;
+    }
 
     for (int step = 0; step < 50; step++) {
       if (entries_left == 0) entries_left = at_least(1, random_number(10));
@@ -153,7 +174,7 @@ int main(void) {
       }
     }
 
-    finish();
+    finish(ticks_per_second);
   }
   return 0;
 }
