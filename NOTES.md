@@ -20,6 +20,7 @@ The ticket on giving back says that the units go back into the credit. Where tha
 11. A hypervisor that gives nothing back gets the answers that it got before it could, and builds unchanged.
 12. A hypervisor that follows README.md keeps its own checks and names, in every build. One that builds without README.md's step for that still builds unchanged.
 13. In README.md's example, an early reading is refused and reported, but loses nothing. The caller of a change of limits or a giving back is told that it wasn't done, and a batch asks again without waiting for a change of limits.
+14. In README.md's example, no limits and no reading make a batch that has entries left fail, or leave it with nothing to resume it. A small burst only slows it. If it can't be granted under today's limits, it's parked with no timer, until a change of limits or a new bucket wakes it.
 
 ## Other rules
 - A reading equal to the last one is accepted, and earns nothing.

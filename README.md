@@ -39,7 +39,9 @@ struct vcpu {
   uint32_t burst;  // The bucket's, for sizing a batch's pieces. Set it wherever the limits are set.
 };
 
-void report_clock_fault(struct vcpu *vcpu);  // The hypervisor provides this.
+// The hypervisor provides these.
+void report_clock_fault(struct vcpu *vcpu);
+void wake(struct vcpu *vcpu);  // If it's parked, cancels any timer and has it ask again.
 
 bool start_vcpu(struct vcpu *vcpu, uint64_t ticks_per_second, uint64_t now) {
   limiter_Limits limits = {.calls_per_second = 1000, .burst = 200};
@@ -47,6 +49,7 @@ bool start_vcpu(struct vcpu *vcpu, uint64_t ticks_per_second, uint64_t now) {
   if (!made.is_some) return false;
   vcpu->bucket = made.value;
   vcpu->burst = limits.burst;
+  wake(vcpu);  // A batch may be parked on the old bucket.
   return true;
 }
 
@@ -91,7 +94,7 @@ A *unit* is what an ordinary hypercall costs, and comes from the same credit. A 
 ```c
 // The hypervisor provides these too.
 void park_until(struct vcpu *vcpu, uint64_t reading);  // Stops the vCPU, and sets a timer to wake it.
-void wake(struct vcpu *vcpu);  // If it's parked, cancels its timer and has it ask again.
+void park(struct vcpu *vcpu);  // Stops the vCPU with no timer, until `wake`.
 void fail_hypercall(struct vcpu *vcpu);  // Returns an error to the guest.
 
 // Returns how many of a batch's entries to do now, at a unit each. Call it again for the rest,
@@ -101,13 +104,14 @@ uint32_t entries_to_do(struct vcpu *vcpu, uint32_t entries_left, uint64_t now) {
   uint32_t least = 50;
   if (least > vcpu->burst) least = vcpu->burst;
   if (least > entries_left) least = entries_left;
+  if (least == 0) least = 1;  // On a burst of 0 that's never granted, where 0 would be invalid.
 
   limiter_Answer answer = limiter_Bucket_request(&vcpu->bucket, least, entries_left, now);
   switch (answer.kind) {
     case limiter_Answer_granted: return answer.granted;
     case limiter_Answer_wait_until: park_until(vcpu, answer.wait_until); break;
-    case limiter_Answer_never_granted:
-    case limiter_Answer_invalid: fail_hypercall(vcpu); break;
+    case limiter_Answer_never_granted: park(vcpu); break;  // It's paused, under these limits.
+    case limiter_Answer_invalid: fail_hypercall(vcpu); break;  // The batch is empty.
     case limiter_Answer_clock_went_backwards:
       park_until(vcpu, now + 1);  // This can't wrap, since there has been a later reading.
       report_clock_fault(vcpu);
@@ -139,6 +143,7 @@ bool change_limits(struct vcpu *vcpu, limiter_Limits limits, uint64_t now) {
 
 - **Set the burst to at least the largest least, plus what the rate earns in one step of the clock and the timer's lateness together,** rounded up. Otherwise the bucket can fill while the vCPU is parked, and it gets less than its rate. Lateness is the longest that a vCPU takes to ask again, once the clock has reached the reading that it was given. For a least of 50, at 1000 a second, with a timer up to 2 ms late, that's a burst of 53 on a cycle counter, and 56 on a nanosecond clock that moves every 4 ms. If the advice for ordinary hypercalls gives more, use that. In the example, a burst below 50 makes the pieces smaller, so the guest is only slower.
 - **After a change of limits, wake a parked vCPU to ask again.** Its reading may now be too early or too late, or the answer may be never. The same goes for a new bucket. Ask and park under the same lock as `set_limits` and the waking, or a change that comes between the two is missed.
+- **A rate or a burst of 0 pauses a batch, and doesn't fail it.** Once its next piece can't be granted under those limits, it stays parked with no timer, until a change of limits or a new bucket wakes it. So does a batch on a cleared bucket. Only an empty batch fails.
 - **If a change of limits or a giving back is refused, repeat it with a fresh reading.** A reading can be a tick early, as when two processors' clocks differ slightly, and then the call has done nothing. Until it's repeated, a guest that was to be blocked is still served, or its unused units are still spent. A refused batch asks again by itself, a tick later. If the refusals go on, make a new bucket, and then repeat the change of limits.
 - A woken vCPU always has to ask again, since nothing was reserved for it. If it's woken too soon, it's given the same reading.
 - Invalid, wait and never cost nothing, so a guest can repeat them as freely as throttled calls. Do none of the work before it's granted.
@@ -215,7 +220,9 @@ test/hosts.sh calls the built library from C, through the header as Stet writes 
 - vCPUs on separate threads each get exactly their share
 - the demo prints what it should, and the library needs no outside symbol.
 
-test/release.sh runs this page's commands and its C examples, and checks that the released header lists no claim as unproved. It checks that the trimmed header leaves a hypervisor's names alone, in freestanding and hosted builds, with and without `-DNDEBUG`. On x86-64, it also runs a hypervisor that has its own `assert` and no C library, runs the examples built without SSE, and checks that the library's machine code names no vector or x87 register, and that this page gives the header's stack sizes and its warning.
+test/release.sh runs this page's commands and its C examples. In 20,000 random runs of those, with any limits and with early readings, no batch fails or is left with nothing to resume it, and a change of limits or a giving back says that it's done exactly when it is.
+
+It checks that the released header lists no claim as unproved, and that the trimmed header leaves a hypervisor's names alone, in freestanding and hosted builds, with and without `-DNDEBUG`. On x86-64, it also runs a hypervisor that has its own `assert` and no C library, runs the examples built without SSE, and checks that the library's machine code names no vector or x87 register, and that this page gives the header's stack sizes and its warning.
 
 ## What's checked at run time, and what isn't
 The header's `set_limits` stops the process if its `limits` pointer points into the bucket, which takes a cast. Nothing checks that the hypervisor passes valid pointers, a valid bucket or true readings, that what it gives back wasn't used, or that it obeys the verdict. The library hasn't been run inside a real hypervisor.

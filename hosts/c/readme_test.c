@@ -32,8 +32,8 @@ static void ordinary_hypercalls_are_rationed(void) {
 
 static void a_batching_vcpu_is_parked_and_woken(void) {
   struct vcpu vcpu;
-  seen.clock_faults = 0;
   assert(start_vcpu(&vcpu, SECOND, 0));
+  seen = (struct seen){0};
   assert(entries_to_do(&vcpu, 257, 0) == 200);
   assert(entries_to_do(&vcpu, 57, 0) == 0 && seen.parks == 1 && seen.timer == 50 * MILLISECOND);
   assert(entries_to_do(&vcpu, 57, seen.timer) == 50);
