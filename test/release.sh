@@ -34,6 +34,9 @@ run_example() {
 readme_block c >example.c
 run_example
 
+# README.md tells an operator what those tests find that a coarse clock serves at once.
+grep -q '10 calls can be served in an instant' README.md
+
 if [ "$(uname -m)" = x86_64 ]; then
   workaround=$(sed -n "s/.*\`'\(-D[^']*\)'\`.*/\1/p" README.md)
   run_example -mgeneral-regs-only "$workaround"

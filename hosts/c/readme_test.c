@@ -168,6 +168,13 @@ static void an_empty_batch_fails_even_while_paused(void) {
   assert(seen.failures == 2 && seen.parks == 0 && seen.pauses == 0);
 }
 
+// The reading moves 4 ticks at a time, so these calls can all come in one instant.
+static void a_coarse_clock_serves_a_burst_and_a_step_at_once(void) {
+  struct vcpu vcpu = vcpu_with(1000, 6);
+  for (int call = 0; call < 7; call++) assert(may_serve(&vcpu, 0) == (call < 6));
+  for (int call = 0; call < 5; call++) assert(may_serve(&vcpu, 4) == (call < 4));
+}
+
 int main(void) {
   ordinary_hypercalls_are_rationed();
   a_batching_vcpu_is_parked_and_woken();
@@ -181,5 +188,6 @@ int main(void) {
   a_parked_batch_can_be_paused(limits_of(100, 0), 5500);
   a_new_bucket_wakes_a_paused_batch();
   an_empty_batch_fails_even_while_paused();
+  a_coarse_clock_serves_a_burst_and_a_step_at_once();
   return 0;
 }
