@@ -620,6 +620,29 @@ pub fn count_served_in_true_time(edit bucket: Bucket, step: u64, calls: [TimedCa
   served
 }
 
+// **Noisy guest.** Between two true times, it gets no more units than its burst, plus what its rate
+// earns in that time and one step of the clock. `start` and `end` are in ticks, and finer times
+// round inward, so `start` may be just after `end`.
+pub fn count_served_up_to_true_time(
+  edit bucket: Bucket,
+  step: u64,
+  start: u64,
+  end: u64,
+  events: [Event],
+) -> i128 {
+  require bucket.ticks_per_second > 0, start <= end + step
+  require every event in events { event is not :change(_, _) }
+  require every event in events { event.reading() <= end and start <= event.reading() + step }
+
+  spec limits = old bucket.limits
+  spec frequency = old bucket.ticks_per_second
+
+  claim result <= limits.burst + limits.calls_per_second * (end - start + step) / frequency
+
+  earliest = start.saturating_sub(step)
+  count_served_up_to_rate(edit bucket, earliest, end, bucket.limits.calls_per_second, events)
+}
+
 // Whether a clock that moves `step` ticks at a time could have given these calls their readings.
 fn fits_clock(calls: [TimedCall], step: u64, rate: u32) -> Bool {
   calls.all(call => i128(call.reading) * rate <= call.time <= (i128(call.reading) + step) * rate)

@@ -147,6 +147,25 @@ test "the advised burst gives a busy guest its whole rate on a millisecond clock
   expect count_served_in_true_time(edit bucket, clock.step, paced_calls(830, clock, 875)) >= 8300
 }
 
+test "in an instant at a step of the clock, a noisy guest gets its burst and what the step earns" {
+  clock = HostClock { frequency: 1000, step: 4 }
+  var bucket = bucket_on(clock, 1000, advised_burst(1000, clock))
+  expect count_served_up_to_true_time(edit bucket, clock.step, 4, 4, calls(7, 0) + calls(5, 4))
+    == 6 + 4
+}
+
+test "batches and giving back reach the bound in true time, and don't pass it" {
+  clock = HostClock { frequency: 1000, step: 4 }
+  var bucket = bucket_on(clock, 1000, 6), events = List<Event>()
+  for now in u64(0)..=104 by 4 {
+    events.push(:request(Request { least: 1, most: 512, reading: now }))
+    events.push(:give_back(Leftover { unused: 3, reading: now }))
+    events.append(calls(9, now))
+  }
+
+  expect count_served_up_to_true_time(edit bucket, clock.step, 4, 104, events) == 6 + 100 + 4
+}
+
 // A seventh of a second isn't a whole number of ticks, so some of its pauses read too short.
 test "with a burst of 1, a guest at exactly its rate is throttled even on a 3 GHz clock" {
   clock = HostClock { frequency: 3_000_000_000, step: 1 }
