@@ -11,7 +11,7 @@ The ticket on giving back says that the units go back into the credit. Where tha
 2. Refilling an idle gap in one step gives the same credit as refilling one tick at a time.
 3. A clock reading earlier than the last one is refused as it arrives, and changes nothing.
 4. Deciding a hypercall or a request, or giving back, never allocates or frees memory, and never crashes or hangs the hypervisor. No request takes time in proportion to its cost or its wait.
-5. A noisy guest never gets more units than its cap plus what its rate has earned, however it mixes requests and ordinary hypercalls, which cost a unit each. That holds across changes of limits: the cap is the one that it started with, and each rate earns while it's in force. It holds over any stretch of time, and units that were granted in it and given back unused don't count.
+5. A noisy guest never gets more units than its cap plus what its rate has earned, however it mixes requests and ordinary hypercalls, which cost a unit each. That holds across changes of limits: the cap is the one that it started with, and each rate earns while it's in force. It holds over any stretch of time, and units that were granted in it and given back unused don't count. That's in time as the readings show it. In true time, while the limits aren't changed, it gets at most its cap, plus what its rate earns in that time and one step of the clock.
 6. A guest that keeps to its rate, by leaving 1/rate seconds between ordinary hypercalls and making no requests, is never throttled unless its cap is 0. That's in time as the readings show it. In true time, it has to start with a full bucket, whose cap is at least 1 more than a step of the clock earns. A change of limits doesn't restart the pause: each rate counts while it's in force, and only time up to the end of a cap of 0 is lost.
 7. A busy guest gets its whole rate, if its cap leaves room for what's earned between its calls, and in a step of the clock (README.md says how much).
 8. The reading to wait for is exact: left alone, the same request is granted then or at any later reading, and at no earlier one. Never means that no reading would do.

@@ -71,6 +71,7 @@ bool may_serve(struct vcpu *vcpu, uint64_t now) {
 
 - Rates and bursts are any 32-bit number, and readings and frequencies any 64-bit one. A rate of 0 never refills, and a burst of 0 serves nothing.
 - **Set the burst to at least 2 more than the rate earns in one step of the clock,** rounded up, or a guest may get less than its rate. A step is how far the reading moves at a time, which can be many ticks. At 1000 calls a second, that's a burst of 3 on a cycle counter, and 6 on a nanosecond clock that moves every 4 ms. If a throttled guest has to wait before it calls again, add what that wait earns.
+- **On a coarse clock, a guest can get more than its burst at once.** In any stretch of true time, while the limits aren't changed, it gets at most the burst, plus what the rate earns in that time and one step of the clock. At 1000 calls a second, with a burst of 6 on a clock that moves every 4 ms, 10 calls can be served in an instant: 6 just before a step, and 4 just after it.
 - A burst that's too small for the clock is accepted with no warning, since the library isn't told the step. With a burst of 1, a guest that makes its allowed 7 calls a second on a 3 GHz clock is served 4.
 - Credit over the cap is dropped, even a fraction of a call. So with a burst of 1, a guest that calls at its rate, or slightly faster, may get only half of it.
 - A raised rate or a lifted cap counts only from the change. So a guest that has paused for 1/rate seconds at the new rate can still be throttled just after one.
@@ -196,6 +197,7 @@ These hold for a bucket that `new` made, with any limits, frequency and readings
 - Its requests differ, or its work takes time, or stops early and the rest is given back before the next request. Each request and each giving back is on time, allowing an extra 1/rate seconds for each unit used since the wait. The extra time is rounded down to whole ticks. Before its first wait, it has only the extra time, counted from its first request.
 
 **In true time,** on a clock whose readings lag by up to a step, and while the limits aren't changed:
+- Over any stretch of time, a noisy guest gets no more units than its burst, plus what its rate earns in that time and one step of the clock. Units are counted as they are for a noisy guest above.
 - A guest that starts with a full bucket, and leaves 1/rate seconds between calls, is never throttled if its burst is at least 1 more than a step earns.
 - A guest that calls at least every 1/rate seconds is served every whole call that its rate earns, from its first call until a step before its last, if its burst is at least 2 more than a step earns.
 

@@ -11,7 +11,7 @@ must not panic
 pub data Limits {
   // How fast credit comes back. At 0, it never does.
   calls_per_second: u32,
-  // The cap on credit, which is the most calls that can be served at once. At 0, none is.
+  // The cap on credit, which is the most calls that can be served at one reading. At 0, none is.
   burst: u32,
 }
 
