@@ -168,6 +168,15 @@ static void an_empty_batch_fails_even_while_paused(void) {
   assert(seen.failures == 2 && seen.parks == 0 && seen.pauses == 0);
 }
 
+static void the_largest_batch_is_granted_whole(void) {
+  struct vcpu vcpu = vcpu_with(100, 50);
+  assert(change_limits(&vcpu, limits_of(UINT32_MAX, UINT32_MAX), 0));
+  assert(entries_to_do(&vcpu, UINT32_MAX, UINT64_MAX) == UINT32_MAX);
+  assert(work_stopped(&vcpu, UINT32_MAX, 0, UINT64_MAX));
+  assert(entries_to_do(&vcpu, UINT32_MAX, UINT64_MAX - 1) == 0 && seen.timer == UINT64_MAX);
+  assert(entries_to_do(&vcpu, UINT32_MAX, UINT64_MAX) == UINT32_MAX && seen.failures == 0);
+}
+
 // The reading moves 4 ticks at a time, so these calls can all come in one instant.
 static void a_coarse_clock_serves_a_burst_and_a_step_at_once(void) {
   struct vcpu vcpu = vcpu_with(1000, 6);
@@ -188,6 +197,7 @@ int main(void) {
   a_parked_batch_can_be_paused(limits_of(100, 0), 5500);
   a_new_bucket_wakes_a_paused_batch();
   an_empty_batch_fails_even_while_paused();
+  the_largest_batch_is_granted_whole();
   a_coarse_clock_serves_a_burst_and_a_step_at_once();
   return 0;
 }
