@@ -1,7 +1,7 @@
 # Notes
 
 ## Open questions about the spec
-None.
+- **Does rule 12 cover a hypervisor's own `bool`, `size_t` or `uint64_t`?** I took it not to. The library's interface is written in those, so the header still includes the compiler's three headers for them, and README.md says to take them from there.
 
 ## Rules that must always hold
 1. A vCPU's credit never exceeds its cap, however long it sat idle.

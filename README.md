@@ -20,7 +20,7 @@ First second, at 1000 calls a second with a burst of 200
   quiet  served   50  throttled     0  refused 0  credit 199
 ```
 
-**Run trim_header.sh after every release, or the hypervisor can lose its own checks.** As Stet writes it, the header includes any `<assert.h>` and `<setjmp.h>` that the compiler can find, even under `-ffreestanding`, and that replaces a hypervisor's own `assert`. With `-DNDEBUG` its checks then vanish with no warning. Without, it may fail to link on `__assert_fail`, and its own `jmp_buf` or `static_assert` may clash.
+**Run trim_header.sh after every release, or the hypervisor can lose its own checks.** As Stet writes it, the header includes any `<assert.h>` and `<setjmp.h>` that the compiler can find, even under `-ffreestanding`, and that replaces a hypervisor's own `assert`. With `-DNDEBUG` its checks then vanish with no warning. Without, it may fail to link on `__assert_fail`. Either way, its own `jmp_buf` or `static_assert` may clash.
 
 Once it's trimmed, the header's own names all begin with `limiter_`, so a file that wants the C library's `assert` has to include that itself. It still includes `<stdbool.h>`, `<stddef.h>` and `<stdint.h>`, which come with the compiler. Take `bool`, `uint64_t` and their other names from those, since a different definition of one would clash.
 
@@ -145,7 +145,7 @@ bool change_limits(struct vcpu *vcpu, limiter_Limits limits, uint64_t now) {
 - **Set the burst to at least the largest least, plus what the rate earns in one step of the clock and the timer's lateness together,** rounded up. Otherwise the bucket can fill while the vCPU is parked, and it gets less than its rate. Lateness is the longest that a vCPU takes to ask again, once the clock has reached the reading that it was given. For a least of 50, at 1000 a second, with a timer up to 2 ms late, that's a burst of 53 on a cycle counter, and 56 on a nanosecond clock that moves every 4 ms. If the advice for ordinary hypercalls gives more, use that. In the example, a burst below 50 makes the pieces smaller, so the guest is only slower.
 - **After a change of limits, wake a parked vCPU to ask again.** Its reading may now be too early or too late, or the answer may be never. The same goes for a new bucket. Ask and park under the same lock as `set_limits` and the waking, or a change that comes between the two is missed.
 - **A rate or a burst of 0 pauses a batch, and doesn't fail it.** Once its next piece can't be granted under those limits, it stays parked with no timer, until a change of limits or a new bucket wakes it. So does a batch on a cleared bucket. Only an empty batch fails.
-- **If a change of limits or a giving back is refused, repeat it with a fresh reading.** A reading can be a tick early, as when two processors' clocks differ slightly, and then the call has done nothing. Until it's repeated, a guest that was to be blocked is still served, or its unused units are still spent. A refused batch asks again by itself, a tick later. If the refusals go on, make a new bucket, and then repeat the change of limits.
+- **If a change of limits or a giving back is refused, repeat it with a fresh reading.** A reading can be a tick early, as when two processors' clocks differ slightly, and then the call has done nothing. Until it's repeated, a guest that was to be blocked is still served, or its unused units are still spent. A refused batch asks again by itself, a tick later, and reports each refusal. If they go on, make a new bucket. Give it the operator's latest limits, and not the first ones that `start_vcpu` has, or a blocked guest is served again.
 - A woken vCPU always has to ask again, since nothing was reserved for it. If it's woken too soon, it's given the same reading.
 - Invalid, wait and never cost nothing, so a guest can repeat them as freely as throttled calls. Do none of the work before it's granted.
 
