@@ -1,8 +1,5 @@
 # Notes
 
-## Open questions about the spec
-- **Does rule 12 cover a hypervisor's own `bool`, `size_t` or `uint64_t`?** I took it not to. The library's interface is written in those, so the header still includes the compiler's three headers for them, and README.md says to take them from there.
-
 ## Rules that must always hold
 1. A vCPU's credit never exceeds its cap, however long it sat idle.
 2. Refilling an idle gap in one step gives the same credit as refilling one tick at a time.
@@ -13,16 +10,17 @@
 7. A busy guest gets its whole rate, if its cap leaves room for what's earned between its calls, and in a step of the clock (README.md says how much).
 8. The reading to wait for is exact: left alone, the same request is granted then or at any later reading, and at no earlier one. Never means that no reading would do.
 9. A guest that asks until it must wait, and comes back when it's told, loses none of its rate, if its burst is as README.md advises and its limits don't change. That holds if its work stops early too, so long as it gives back the rest in time (README.md says by when).
-10. Giving back at the reading of the grant leaves the vCPU with exactly the credit that it would have if it had been granted only what it used.
-11. A hypervisor that gives nothing back gets the answers that it got before it could, and builds unchanged.
-12. A hypervisor that follows README.md keeps its own checks and names, in every build. One that builds without README.md's step for that still builds unchanged.
-13. In README.md's example, an early reading is refused and reported, but loses nothing. The caller of a change of limits or a giving back is told that it wasn't done, and a batch asks again without waiting for a change of limits.
-14. In README.md's example, no limits and no reading make a batch that has entries left fail, or leave it with nothing to resume it. A small burst only slows it. If it can't be granted under today's limits, it's parked with no timer, until a change of limits or a new bucket wakes it.
-15. Units that are given back and don't fit under the cap are dropped, as when the bucket refilled during the work. The bucket ends exactly full, so it loses its fraction. The answer is the rise in whole units available: with 45.5 in credit and a cap of 50, giving back 10 answers 5.
-16. Units that would have spilled earlier don't come back either, as when a bucket fills during the work, and is then spent by ordinary hypercalls or has its cap raised.
-17. No more comes back than requests were granted, less what has come back already. The excess is ignored, and isn't an error.
+10. Giving back returns the unused units as far as they were granted, and would still be under the cap if they had never left.
+    - At the reading of the grant, that leaves the vCPU with exactly the credit that it would have if it had been granted only what it used.
+    - Units that don't fit under the cap are dropped. The bucket then ends exactly full, so it loses its fraction. Units that would have spilled earlier don't come back either, even if ordinary hypercalls or a raised cap have made room since.
+    - No more comes back than requests were granted, less what has come back already. The excess is ignored, and isn't an error.
+    - The answer is the rise in whole units available.
+11. A hypervisor that follows README.md keeps its own checks and names, in every build.
+12. In README.md's example, no limits and no reading make a batch that has entries left fail, leave it with nothing to resume it, or lose a change of limits or a giving back.
+    - An early reading is refused and reported. The caller of a change of limits or a giving back is told that it wasn't done, and a batch asks again without waiting for a change of limits.
+    - A small burst only slows a batch. One that can't be granted under today's limits is parked with no timer, until a change of limits or a new bucket wakes it.
 
 ## Other rules
 - A reading equal to the last one is accepted, and earns nothing.
 - A throttled hypercall costs no credit, but its reading counts as the last one.
-- Changing the limits counts as a reading too, so it's refused if its reading is earlier than the last one.
+- The reading of a change of limits counts as the last one too.
