@@ -337,6 +337,40 @@ test "nothing comes back to a cleared bucket, even once it's given limits" {
   expect bucket.give_back(5, 1000) == :came_back(0) and bucket.decide(1000) == :throttle
 }
 
+test "a raised burst doesn't top up a fixed quota" {
+  var bucket = bucket_on(1000, 0, 5)
+  expect bucket.drain(0) == 5
+  expect bucket.set_limits(Limits { calls_per_second: 0, burst: 100 }, 10) == :applied
+  expect bucket.decide(1_000_000) == :throttle and bucket.available_calls() == 0
+  expect bucket.set_limits(Limits { calls_per_second: 100, burst: 100 }, 1_000_000) == :applied
+  expect bucket.decide(1_000_009) == :throttle and bucket.decide(1_000_010) == :serve
+}
+
+test "nothing is reserved for a waiting request" {
+  var bucket = bucket_on(1000, 100, 50)
+  expect bucket.request(50, 50, 0) == :granted(50)
+  expect bucket.request(50, 50, 0) == :wait_until(500)
+  expect bucket.decide(250) == :serve
+  expect bucket.request(50, 50, 500) == :wait_until(510)
+  expect bucket.request(50, 50, 510) == :granted(50)
+}
+
+test "giving back under a lowered cap fills the bucket, and loses its fraction" {
+  var bucket = bucket_on(1000, 100, 50)
+  expect bucket.request(50, 50, 0) == :granted(50)
+  expect bucket.set_limits(Limits { calls_per_second: 100, burst: 5 }, 45) == :applied
+  expect bucket.give_back(30, 45) == :came_back(1) and bucket.available_calls() == 5
+  expect bucket.drain(45) == 5
+  expect bucket.decide(54) == :throttle and bucket.decide(55) == :serve
+}
+
+test "each vCPU has its own last reading" {
+  var first = bucket_on(1000, 100, 50), second = bucket_on(1000, 100, 50)
+  expect first.drain(1000) == 50
+  expect second.decide(10) == :serve and second.available_calls() == 49
+  expect first.decide(10) == :clock_went_backwards
+}
+
 // The numbers are small, so that buckets often run dry and fill up.
 type Few = u8 where it <= 6
 type Gap = Int where -3 <= it <= 12

@@ -184,6 +184,32 @@ static void a_coarse_clock_serves_a_burst_and_a_step_at_once(void) {
   for (int call = 0; call < 5; call++) assert(may_serve(&vcpu, 4) == (call < 4));
 }
 
+static void a_new_bucket_ends_a_false_reading_far_in_the_future(void) {
+  struct vcpu vcpu = vcpu_with(100, 50);
+  for (int call = 0; call < 50; call++) assert(may_serve(&vcpu, 0));
+  assert(may_serve(&vcpu, UINT64_C(1) << 63));
+  assert(limiter_Bucket_available_calls(&vcpu.bucket) == 49);
+
+  assert(!may_serve(&vcpu, 1) && !change_limits(&vcpu, limits_of(100, 50), 1));
+  assert(entries_to_do(&vcpu, 512, 1) == 0 && seen.parks == 1 && seen.timer == 2);
+  assert(entries_to_do(&vcpu, 512, 2) == 0 && seen.parks == 2 && seen.timer == 3);
+  assert(seen.clock_faults == 4 && seen.failures == 0);
+
+  assert(start_vcpu(&vcpu, 1000, 3) && seen.wakes == 1);
+  assert(entries_to_do(&vcpu, 512, 3) == 200);
+}
+
+static void a_paused_guest_only_spends_its_credit_on_a_whole_piece(void) {
+  struct vcpu large = vcpu_with(0, 50);
+  assert(entries_to_do(&large, 30, 0) == 30);
+  assert(entries_to_do(&large, 512, 0) == 0 && seen.pauses == 1);
+  assert(seen.parks == 0 && seen.failures == 0);
+  assert(limiter_Bucket_available_calls(&large.bucket) == 20);
+
+  struct vcpu small = vcpu_with(0, 50);
+  assert(entries_to_do(&small, 30, 0) == 30 && entries_to_do(&small, 20, 0) == 20);
+}
+
 int main(void) {
   ordinary_hypercalls_are_rationed();
   a_batching_vcpu_is_parked_and_woken();
@@ -199,5 +225,7 @@ int main(void) {
   an_empty_batch_fails_even_while_paused();
   the_largest_batch_is_granted_whole();
   a_coarse_clock_serves_a_burst_and_a_step_at_once();
+  a_new_bucket_ends_a_false_reading_far_in_the_future();
+  a_paused_guest_only_spends_its_credit_on_a_whole_piece();
   return 0;
 }
