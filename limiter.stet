@@ -54,7 +54,7 @@ pub type LimitsChange =
 // A bucket of all zero bytes, as in a cleared struct, serves nothing until `new` replaces it.
 pub type Bucket {
   pub readonly limits: Limits,
-  // This is only 0 in a cleared bucket, which `new` didn't make.
+  // This is only 0 in a cleared bucket. See `is_cleared`.
   pub readonly ticks_per_second: u64,
   pub readonly last_reading: u64,
   // A call costs `ticks_per_second` of this, and a tick earns `calls_per_second`. So the rate is
@@ -108,7 +108,7 @@ export fn Bucket.decide(edit self, now: u64) -> Verdict {
 
   // **Refill.** A call is served exactly when ticking up to now would have left enough to pay.
   claim if now >= old @last_reading {
-    (result is :serve) == (0 < @ticks_per_second <= (old self).ticked_credit(now))
+    (result is :serve) == (not @is_cleared() and @ticks_per_second <= (old self).ticked_credit(now))
       and @credit
         == (old self).ticked_credit(now) - if result is :serve { @ticks_per_second } else { 0 }
   }
@@ -117,13 +117,13 @@ export fn Bucket.decide(edit self, now: u64) -> Verdict {
   claim if now >= old @last_reading { @returnable == (old self).returnable_at(now) }
 
   // **Blocked.** Nothing is served on a burst of 0, or from a cleared bucket.
-  claim if @limits.burst == 0 or @ticks_per_second == 0 { result is not :serve }
+  claim if @limits.burst == 0 or @is_cleared() { result is not :serve }
 
   if now < @last_reading { return :clock_went_backwards }
   @advance_to(now)
 
-  // A cleared bucket has no credit, but its calls would cost none.
-  if @credit < @ticks_per_second or @ticks_per_second == 0 { return :throttle }
+  // A cleared bucket has no credit, but its calls would be free.
+  if @credit < @ticks_per_second or @is_cleared() { return :throttle }
   @credit -= @ticks_per_second
   :serve
 }
@@ -152,7 +152,8 @@ export fn Bucket.request(edit self, least: u32, most: u32, now: u64) -> Answer {
 
   // **Refill.** It's granted exactly when ticking up to now would have left enough for the least.
   claim if now >= old @last_reading and 0 < least <= most {
-    (result is :granted(_)) == (0 < least * @ticks_per_second <= (old self).ticked_credit(now))
+    (result is :granted(_))
+      == (not @is_cleared() and least * @ticks_per_second <= (old self).ticked_credit(now))
   }
 
   // **Charge.** A grant is as large as the request and the credit allow, and nothing else costs.
@@ -172,9 +173,7 @@ export fn Bucket.request(edit self, least: u32, most: u32, now: u64) -> Answer {
   }
 
   // **Blocked.** It's no use waiting for more than the burst, or on a cleared bucket.
-  claim if least > @limits.burst or @ticks_per_second == 0 {
-    result is not :granted(_) | :wait_until(_)
-  }
+  claim if least > @limits.burst or @is_cleared() { result is not :granted(_) | :wait_until(_) }
 
   if now < @last_reading { return :clock_went_backwards }
   if least == 0 or least > most { return :invalid }
@@ -216,9 +215,10 @@ export fn Bucket.give_back(edit self, unused: u32, now: u64) -> Refund {
   }
 
   // **Refund.** The answer is the rise in whole units, which is never more than was given back.
+  // A cleared bucket has no cost of a unit to divide by, and nothing comes back to it.
   claim if result is :came_back(units) {
     units <= unused
-      and if @ticks_per_second == 0 {
+      and if @is_cleared() {
         units == 0
       } else {
         @available_calls() == (old self).ticked_credit(now) / @ticks_per_second + units
@@ -272,11 +272,22 @@ export fn Bucket.set_limits(edit self, limits: Limits, now: u64) -> LimitsChange
 // Returns how many whole calls the bucket could pay for, as of its last reading.
 export fn Bucket.available_calls(self) -> u32 {
   claim never allocates
-  claim result == if @ticks_per_second == 0 { 0 } else { @credit / @ticks_per_second }
+  claim result == if @is_cleared() { 0 } else { @credit / @ticks_per_second }
   claim result <= @limits.burst
 
-  if @ticks_per_second == 0 { return 0 }
+  // A cleared bucket has no cost of a call to divide by.
+  if @is_cleared() { return 0 }
   u32(@credit / @ticks_per_second)
+}
+
+// Whether the bucket began as all zero bytes, and so wasn't made by `new`. It stays cleared
+// whatever limits it's given. A call costs `ticks_per_second` of credit, which is 0 in such a
+// bucket, so code that compares with that cost, or divides by it, has to ask this too.
+fn Bucket.is_cleared(self) -> Bool {
+  // Other claims use this function, so a slip in it mustn't change what they say.
+  claim result == (@ticks_per_second == 0)
+
+  @ticks_per_second == 0
 }
 
 fn Bucket.advance_to(edit self, now: u64) {
@@ -297,7 +308,9 @@ fn Bucket.first_reading_with(self, units: u32) -> u64? {
   proved require units > @available_calls()
 
   rate = @limits.calls_per_second
-  if units > @limits.burst or rate == 0 or @ticks_per_second == 0 { return none }
+
+  // A cleared bucket's units would be free, so it would be told to ask again at once, for ever.
+  if units > @limits.burst or rate == 0 or @is_cleared() { return none }
 
   shortfall = i128(units) * @ticks_per_second - @credit
   ticks = (shortfall + rate - 1) / rate  // Rounded up, since a tick earns all at once.

@@ -138,6 +138,12 @@ pub fn is_wait_exact(edit bucket: Bucket, least: u32, most: u32, now: u64, again
   claim result
 
   first = bucket.request(least, most, now)
+
+  // The cap can't stop a wait from ending. Without this step, the proof takes a long search.
+  prove if first is :wait_until(_) {
+    least * bucket.ticks_per_second <= bucket.limits.burst * bucket.ticks_per_second
+  }
+
   second = bucket.request(least, most, again)
   match first {
     :wait_until(reading) if again >= reading => second is :granted(_)
