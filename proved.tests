@@ -1,34 +1,29 @@
 // These show that real runs meet the laws' `require` lines, and reach their bounds.
 
-fn limits_of(calls_per_second: u32, burst: u32) -> Limits { Limits { calls_per_second, burst } }
-
-// A full bucket at reading 100, on a clock that ticks ten times a second.
-fn bucket_of(calls_per_second: u32, burst: u32) -> Bucket {
-  Bucket.new(limits_of(calls_per_second, burst), 10, 100) else panic("the clock ticks")
-}
+import ./helpers { full_bucket, limits_of, slow_clock_bucket }
 
 fn calls(count: Size, now: u64) -> List<Event> { List.filled(count, Event.call(now)) }
 
 test "a steady guest gets its whole rate with a burst of 2" {
-  var bucket = bucket_of(3, 2)
+  var bucket = slow_clock_bucket(rate: 3, burst: 2)
   expect count_served_when_steady(edit bucket, 100, List.filled(100, u64(1))) == 2 + 30
 }
 
 test "a greedy guest gets its whole rate if the burst holds a tick's earnings and one more" {
-  var bucket = bucket_of(19, 3)
+  var bucket = slow_clock_bucket(rate: 19, burst: 3)
   expect count_served_when_greedy(edit bucket, 100, List.filled(100, u64(1))) == 3 + 190
 }
 
 // At 3 a second, 2 units take a little under 7 ticks, and 6 are more than the burst.
 test "a wait is exact, at every reading around it" {
-  var bucket = bucket_of(3, 5)
+  var bucket = slow_clock_bucket(rate: 3, burst: 5)
   expect bucket.request(5, 5, 100) == :granted(5) and bucket.request(2, 9, 100) == :wait_until(107)
   expect is_wait_exact(edit bucket, each(u32(2), 6), 9, 101, u64(each(99..110)))
 }
 
 // The bucket holds 3.6 units at 102, and even after a grant of 3 it's full again by 117.
 test "giving back is like being granted only what was used, however long the work took" {
-  var bucket = bucket_of(3, 5)
+  var bucket = slow_clock_bucket(rate: 3, burst: 5)
   expect bucket.request(2, 2, 100) == :granted(2)
 
   request = Request { least: 2, most: 9, reading: 102 }
@@ -37,15 +32,15 @@ test "giving back is like being granted only what was used, however long the wor
 }
 
 test "a noisy guest gets its first burst, and what each rate earned in its turn" {
-  var bucket = bucket_of(1, 3), events = calls(9, 100)
-  events.push(:change(limits_of(10, 50), 120))
-  events.push(:change(limits_of(1000, 50), 119))
+  var bucket = slow_clock_bucket(rate: 1, burst: 3), events = calls(9, 100)
+  events.push(:change(limits_of(rate: 10, burst: 50), 120))
+  events.push(:change(limits_of(rate: 1000, burst: 50), 119))
   events.append(calls(99, 125))
   expect count_served_across_changes(edit bucket, 100, events) == 3 + 2 + 5
 }
 
 test "batches buy a noisy guest no more than its burst and its rate" {
-  var bucket = bucket_of(1000, 200), events = List<Event>()
+  var bucket = slow_clock_bucket(rate: 1000, burst: 200), events = List<Event>()
   for now in u64(100)..=110 {
     events.append(calls(9, now))
     events.append(List.filled(9, Event.request(Request { least: 1, most: 512, reading: now })))
@@ -55,7 +50,7 @@ test "batches buy a noisy guest no more than its burst and its rate" {
 }
 
 test "giving back buys a noisy guest no more than its burst and its rate" {
-  var bucket = bucket_of(100, 50), events = List<Event>()
+  var bucket = slow_clock_bucket(rate: 100, burst: 50), events = List<Event>()
   for now in u64(100)..=110 {
     events.push(:request(Request { least: 1, most: 512, reading: now }))
     events.push(:give_back(Leftover { unused: 7, reading: now }))
@@ -66,7 +61,7 @@ test "giving back buys a noisy guest no more than its burst and its rate" {
 }
 
 test "a grant from before a stretch of time adds nothing to the burst in it" {
-  var bucket = bucket_of(100, 50)
+  var bucket = slow_clock_bucket(rate: 100, burst: 50)
   expect bucket.request(50, 50, 100) == :granted(50)
 
   events =
@@ -75,11 +70,11 @@ test "a grant from before a stretch of time adds nothing to the burst in it" {
 }
 
 test "an invalid request's reading doesn't get a later change of limits refused" {
-  var bucket = bucket_of(1, 3)
+  var bucket = slow_clock_bucket(rate: 1, burst: 3)
   events: List<Event> = [
     :request(Request { least: 3, most: 3, reading: 100 }),
     :request(Request { least: 0, most: 3, reading: 109 }),
-    :change(limits_of(10, 50), 100),
+    :change(limits_of(rate: 10, burst: 50), 100),
     :request(Request { least: 1, most: 50, reading: 109 }),
   ]
 
@@ -87,10 +82,10 @@ test "an invalid request's reading doesn't get a later change of limits refused"
 }
 
 test "switching the cap off and on earns a guest nothing" {
-  var bucket = bucket_of(1, 3), events = calls(9, 100)
+  var bucket = slow_clock_bucket(rate: 1, burst: 3), events = calls(9, 100)
   for now in u64(101)..=109 {
-    events.push(:change(limits_of(1, 0), now))
-    events.push(:change(limits_of(1, 50), now))
+    events.push(:change(limits_of(rate: 1, burst: 0), now))
+    events.push(:change(limits_of(rate: 1, burst: 50), now))
     events.append(calls(9, now))
   }
 
@@ -98,15 +93,18 @@ test "switching the cap off and on earns a guest nothing" {
 }
 
 test "changes of limits don't restart a quiet guest's pause" {
-  var bucket = bucket_of(1, 1)
-  changes: List<Event> = [:change(limits_of(1, 7), 104), :change(limits_of(1, 1), 109)]
+  var bucket = slow_clock_bucket(rate: 1, burst: 1)
+  changes: List<Event> = [
+    :change(limits_of(rate: 1, burst: 7), 104),
+    :change(limits_of(rate: 1, burst: 1), 109),
+  ]
   expect is_served_down_to_rate(edit bucket, 100, 1, changes, 110)
-  expect is_first_call_served(limits_of(1, 1), 10, 100, changes, 109)
+  expect is_first_call_served(limits_of(rate: 1, burst: 1), 10, 100, changes, 109)
 }
 
 test "a pause in which the rate is raised is as long as the two rates need" {
-  changes: List<Event> = [:change(limits_of(5, 1), 101)]
-  var hasty = bucket_of(1, 1), patient = bucket_of(1, 1)
+  changes: List<Event> = [:change(limits_of(rate: 5, burst: 1), 101)]
+  var hasty = slow_clock_bucket(rate: 1, burst: 1), patient = slow_clock_bucket(rate: 1, burst: 1)
   expect not is_served_across_changes(edit hasty, 100, changes, 102)
   expect is_served_across_changes(edit patient, 100, changes, 103)
 }
@@ -131,32 +129,33 @@ fn paced_calls(rate: u32, clock: HostClock, pace: u64) -> List<TimedCall> {
   paced
 }
 
-fn bucket_on(clock: HostClock, rate: u32, burst: u32) -> Bucket {
-  Bucket.new(limits_of(rate, burst), clock.frequency, 0) else panic("the clock ticks")
-}
-
 test "the advised burst serves a quiet guest on a nanosecond clock that moves every 4 ms" {
   clock = HostClock { frequency: 1_000_000_000, step: 4_000_000 }
-  var bucket = bucket_on(clock, 1000, advised_burst(1000, clock))
-  expect is_served_in_true_time(edit bucket, clock.step, paced_calls(1000, clock, 1000))
+  burst = advised_burst(rate: 1000, clock)
+  var bucket = full_bucket(rate: 1000, burst, frequency: clock.frequency)
+  paced = paced_calls(rate: 1000, clock, pace: 1000)
+  expect is_served_in_true_time(edit bucket, clock.step, paced)
 }
 
 test "the advised burst gives a busy guest its whole rate on a millisecond clock" {
   clock = HostClock { frequency: 1000, step: 1 }
-  var bucket = bucket_on(clock, 830, advised_burst(830, clock))
-  expect count_served_in_true_time(edit bucket, clock.step, paced_calls(830, clock, 875)) >= 8300
+  burst = advised_burst(rate: 830, clock)
+  var bucket = full_bucket(rate: 830, burst, frequency: clock.frequency)
+  paced = paced_calls(rate: 830, clock, pace: 875)
+  expect count_served_in_true_time(edit bucket, clock.step, paced) >= 8300
 }
 
 test "in an instant at a step of the clock, a noisy guest gets its burst and what the step earns" {
   clock = HostClock { frequency: 1000, step: 4 }
-  var bucket = bucket_on(clock, 1000, advised_burst(1000, clock))
+  burst = advised_burst(rate: 1000, clock)
+  var bucket = full_bucket(rate: 1000, burst, frequency: clock.frequency)
   expect count_served_up_to_true_time(edit bucket, clock.step, 4, 4, calls(7, 0) + calls(5, 4))
     == 6 + 4
 }
 
 test "batches and giving back reach the bound in true time, and don't pass it" {
   clock = HostClock { frequency: 1000, step: 4 }
-  var bucket = bucket_on(clock, 1000, 6), events = List<Event>()
+  var bucket = full_bucket(rate: 1000, burst: 6, frequency: clock.frequency), events = List<Event>()
   for now in u64(0)..=104 by 4 {
     events.push(:request(Request { least: 1, most: 512, reading: now }))
     events.push(:give_back(Leftover { unused: 3, reading: now }))
@@ -169,8 +168,9 @@ test "batches and giving back reach the bound in true time, and don't pass it" {
 // A seventh of a second isn't a whole number of ticks, so some of its pauses read too short.
 test "with a burst of 1, a guest at exactly its rate is throttled even on a 3 GHz clock" {
   clock = HostClock { frequency: 3_000_000_000, step: 1 }
-  readings = paced_calls(7, clock, 7).map(call => call.reading)
-  var single = bucket_on(clock, 7, 1), double = bucket_on(clock, 7, 2)
+  readings = paced_calls(rate: 7, clock, pace: 7).map(call => call.reading)
+  var single = full_bucket(rate: 7, burst: 1, frequency: clock.frequency)
+  var double = full_bucket(rate: 7, burst: 2, frequency: clock.frequency)
   expect count_served(edit single, 0, 10 * clock.frequency, readings) == 41
   expect count_served(edit double, 0, 10 * clock.frequency, readings) == 71
 }
@@ -183,14 +183,15 @@ fn advised_parked_burst(least: u32, rate: u32, clock: HostClock, late: u64) -> u
 test "README.md's bursts for a least of 50 and a timer that's 2 ms late are as it advises" {
   cycles = HostClock { frequency: 3_000_000_000, step: 1 }
   coarse = HostClock { frequency: 1_000_000_000, step: 4_000_000 }
-  expect advised_parked_burst(50, 1000, cycles, 6_000_000) == 53
-  expect advised_parked_burst(50, 1000, coarse, 2_000_000) == 56
+  expect advised_parked_burst(least: 50, rate: 1000, cycles, late: 6_000_000) == 53
+  expect advised_parked_burst(least: 50, rate: 1000, coarse, late: 2_000_000) == 56
 }
 
 test "the advised burst gives a parked guest its whole rate, on a timer that's always late" {
   clock = HostClock { frequency: 3_000_000_000, step: 1 }
   late: u64 = 6_000_000
-  var bucket = bucket_on(clock, 1000, advised_parked_burst(50, 1000, clock, late))
+  burst = advised_parked_burst(least: 50, rate: 1000, clock, late)
+  var bucket = full_bucket(rate: 1000, burst, frequency: clock.frequency)
   delays = List.filled(200, late)
   expect count_granted_when_parked(edit bucket, 50, 50, 0, clock.step + late, delays) == 201 * 50
   expect bucket.last_reading == 3_000_000 * (201 * 50 - 53) + late and bucket.available_calls() == 2
@@ -199,7 +200,7 @@ test "the advised burst gives a parked guest its whole rate, on a timer that's a
 // A unit takes 3 1/3 ticks, so each wait is rounded up to 4.
 test "with a burst of just its least, a parked guest loses some of its rate on a punctual timer" {
   (burst, earned) = each((u32(1), 25), (u32(2), 30))
-  var bucket = bucket_of(3, burst), granted: i128 = 0, now: u64 = 100
+  var bucket = slow_clock_bucket(rate: 3, burst), granted: i128 = 0, now: u64 = 100
   while now <= 200 {
     round = ask_until_parked(edit bucket, 1, 1, now)
     granted += round.granted
@@ -219,7 +220,7 @@ test "a guest whose requests differ and whose work takes time loses nothing, unl
     Request { least: 4, most: 6, reading: 179 },  // It's granted 5.
   ]
 
-  var bucket = bucket_of(1, 6), late = bucket_of(1, 6)
+  var bucket = slow_clock_bucket(rate: 1, burst: 6), late = slow_clock_bucket(rate: 1, burst: 6)
   pieces = requests.map(request => Piece { request })
   expect count_granted_when_working(edit bucket, 4, 100, 20, pieces) == 6 + 7
 
@@ -235,7 +236,7 @@ fn preempted(asked: u64, stopped: u64) -> Piece {
 
 // A unit takes 10 ticks to earn, and as long to do.
 test "a guest whose work always stops early loses nothing, unless it's late in giving back" {
-  var bucket = bucket_of(1, 6), late = bucket_of(1, 6)
+  var bucket = slow_clock_bucket(rate: 1, burst: 6), late = slow_clock_bucket(rate: 1, burst: 6)
   pieces = List.filled_by(10, at => preempted(u64(100 + 20 * at), u64(120 + 20 * at)))
   expect count_granted_when_working(edit bucket, 5, 100, 10, pieces) == 20
   expect bucket.available_calls() == 6
