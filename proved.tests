@@ -168,11 +168,11 @@ test "batches and giving back reach the bound in true time, and don't pass it" {
 // A seventh of a second isn't a whole number of ticks, so some of its pauses read too short.
 test "with a burst of 1, a guest at exactly its rate is throttled even on a 3 GHz clock" {
   clock = HostClock { frequency: 3_000_000_000, step: 1 }
-  readings = paced_calls(rate: 7, clock, pace: 7).map(call => call.reading)
+  events = paced_calls(rate: 7, clock, pace: 7).map(call => Event.call(call.reading))
   var single = full_bucket(rate: 7, burst: 1, frequency: clock.frequency)
   var double = full_bucket(rate: 7, burst: 2, frequency: clock.frequency)
-  expect count_served(edit single, 0, 10 * clock.frequency, readings) == 41
-  expect count_served(edit double, 0, 10 * clock.frequency, readings) == 71
+  expect count_served_up_to_rate(edit single, 0, 10 * clock.frequency, 7, events) == 41
+  expect count_served_up_to_rate(edit double, 0, 10 * clock.frequency, 7, events) == 71
 }
 
 // The burst that README.md advises for a guest that's parked, on a timer up to `late` ticks late.
