@@ -8,7 +8,7 @@ import ./limiter { Bucket, Limits }
 
 // **Quiet guest.** Even if its bucket was empty, a call is served if it comes at least
 // 1 / `calls_per_second` seconds after the last reading.
-pub fn is_served_after_pause(edit bucket: Bucket, now: u64) -> Bool {
+pub fn quiet_guest_is_served_after_a_pause(edit bucket: Bucket, now: u64) -> Bool {
   require bucket.ticks_per_second > 0, bucket.limits.burst > 0
   require (now - bucket.last_reading) * bucket.limits.calls_per_second >= bucket.ticks_per_second
   claim result
@@ -19,7 +19,7 @@ pub fn is_served_after_pause(edit bucket: Bucket, now: u64) -> Bool {
 // **Busy guest.** One that calls at `start`, and then at least every 1 / `calls_per_second`
 // seconds, is served every whole call that its rate earns. That takes a burst of 2, since a burst
 // of 1 drops whatever is earned between the bucket filling and the next call.
-pub fn count_served_when_steady(edit bucket: Bucket, start: u64, gaps: [u64]) -> Size {
+pub fn busy_guest_gets_at_least_when_steady(edit bucket: Bucket, start: u64, gaps: [u64]) -> Size {
   require bucket.ticks_per_second > 0, bucket.limits.burst >= 2
   require bucket.last_reading <= start, start + gaps.sum() <= u64.max_value()
   require every gap in gaps {
@@ -51,7 +51,7 @@ pub fn count_served_when_steady(edit bucket: Bucket, start: u64, gaps: [u64]) ->
 // **Busy guest.** One that calls until it's throttled, at `start` and after each gap, gets the
 // calls that it had in credit and every whole call that its rate earns. The burst has to hold what
 // a gap earns, and one call more for the fraction that was left over.
-pub fn count_served_when_greedy(edit bucket: Bucket, start: u64, gaps: [u64]) -> i128 {
+pub fn busy_guest_gets_at_least_when_greedy(edit bucket: Bucket, start: u64, gaps: [u64]) -> i128 {
   require bucket.ticks_per_second > 0
   require bucket.last_reading <= start, start + gaps.sum() <= u64.max_value()
 
@@ -108,7 +108,13 @@ fn drain(edit bucket: Bucket, now: u64) -> i128 {
 // **Waiting guest.** Whatever reading it asks `again` at, the same request is granted exactly if
 // that's the one that it was told to wait for, or later. Asking too soon doesn't move that reading.
 // If it was told never, no reading does.
-pub fn is_wait_exact(edit bucket: Bucket, least: u32, most: u32, now: u64, again: u64) -> Bool {
+pub fn waiting_guest_is_told_the_exact_reading(
+  edit bucket: Bucket,
+  least: u32,
+  most: u32,
+  now: u64,
+  again: u64,
+) -> Bool {
   claim result
 
   first = bucket.request(least, most, now)
@@ -130,7 +136,12 @@ pub fn is_wait_exact(edit bucket: Bucket, least: u32, most: u32, now: u64, again
 // **Interrupted guest.** Giving back the rest of a grant leaves the credit that a grant of only the
 // `used` units would have. That's so if the work `stopped` at the grant's reading, or at a later
 // one. Returns none if the request wasn't granted that many.
-pub fn is_refund_exact(bucket: Bucket, request: Request, used: u32, stopped: u64) -> Bool? {
+pub fn interrupted_guest_pays_exactly_what_it_used(
+  bucket: Bucket,
+  request: Request,
+  used: u32,
+  stopped: u64,
+) -> Bool? {
   require request.reading <= stopped
   claim result != false
 
@@ -151,7 +162,7 @@ pub fn is_refund_exact(bucket: Bucket, request: Request, used: u32, stopped: u64
 // loses nothing. It's granted what it had in credit and all that its rate earns, but for less than
 // its least, which is still in the bucket. `slack` is a step of the clock plus the most that the
 // timer is late, and the burst has to hold what that earns on top of the least.
-pub fn count_granted_when_parked(
+pub fn parked_guest_gets_at_least_when_repeating(
   edit bucket: Bucket,
   least: u32,
   most: u32,
@@ -245,7 +256,7 @@ pub data Piece { request: Request, leftover: Leftover? = none }
 // it was given, or by `start` before there is one, plus 1 / `calls_per_second` seconds for each
 // unit used since. So does each giving back, and what's given back isn't counted as granted.
 // Returns none if one comes later, or if a leftover is larger or earlier than its grant.
-pub fn count_granted_when_working(
+pub fn parked_guest_gets_at_least_when_working(
   edit bucket: Bucket,
   largest: u32,
   start: u64,
@@ -339,7 +350,11 @@ spec fn history(start: Int, rate: Int, events: [Event]) -> History {
 // what each rate earned while it was in force. So no mix of calls, requests, giving back and
 // changes of limits hands out a unit. What's given back only comes off the count as far as it was
 // granted since `start`, so an older grant, or one that was never made, buys nothing.
-pub fn count_served_across_changes(edit bucket: Bucket, start: u64, events: [Event]) -> i128 {
+pub fn noisy_guest_gets_at_most_what_is_earned(
+  edit bucket: Bucket,
+  start: u64,
+  events: [Event],
+) -> i128 {
   require bucket.ticks_per_second > 0, every event in events { event.reading() >= start }
 
   spec limits = old bucket.limits
@@ -383,7 +398,7 @@ pub fn count_served_across_changes(edit bucket: Bucket, start: u64, events: [Eve
 
 // The same in plain numbers, which would catch a slip in `history`. If no rate is above `fastest`,
 // the changes get a guest no more than that rate would have.
-pub fn count_served_up_to_rate(
+pub fn noisy_guest_gets_at_most_the_fastest_rate(
   edit bucket: Bucket,
   start: u64,
   end: u64,
@@ -404,7 +419,7 @@ pub fn count_served_up_to_rate(
     events,
   )
 
-  count_served_across_changes(edit bucket, start, events)
+  noisy_guest_gets_at_most_what_is_earned(edit bucket, start, events)
 }
 
 fn Event.sets_no_rate_above(self, fastest: u32) -> Bool {
@@ -428,7 +443,7 @@ proof fn earns_at_most(start: Int, end: Int, rate: u32, fastest: u32, events: [E
 // **Quiet guest.** The pause counts from the guest's last call, even if that emptied the bucket,
 // and however often the limits change in it. The next call is served if the rates in force have
 // earned it, and the burst was never 0.
-pub fn is_served_across_changes(
+pub fn quiet_guest_is_served_across_changes(
   edit bucket: Bucket,
   last_call: u64,
   changes: [Event],
@@ -463,7 +478,7 @@ pub fn is_served_across_changes(
 
 // The same in plain numbers. If no rate is below `slowest`, a pause of 1 / `slowest` seconds is
 // enough.
-pub fn is_served_down_to_rate(
+pub fn quiet_guest_is_served_at_the_slowest_rate(
   edit bucket: Bucket,
   last_call: u64,
   slowest: u32,
@@ -479,11 +494,11 @@ pub fn is_served_down_to_rate(
   claim if (now - last_call) * slowest >= old bucket.ticks_per_second { result }
 
   proof earns_at_least(last_call, now, bucket.limits.calls_per_second, slowest, changes)
-  is_served_across_changes(edit bucket, last_call, changes, now)
+  quiet_guest_is_served_across_changes(edit bucket, last_call, changes, now)
 }
 
 // A guest's first call needs no pause, however the limits have changed since `new`.
-pub fn is_first_call_served(
+pub fn quiet_guest_is_served_its_first_call(
   limits: Limits,
   ticks_per_second: u64,
   start: u64,
@@ -536,7 +551,11 @@ pub data TimedCall { time: i128, reading: u64 }
 // **Quiet guest.** One that starts with a full bucket, and leaves 1 / `calls_per_second` seconds of
 // true time between its calls, is never throttled. The burst has to hold what a step of the clock
 // earns, and one call more.
-pub fn is_served_in_true_time(edit bucket: Bucket, step: u64, calls: [TimedCall]) -> Bool {
+pub fn quiet_guest_is_served_in_true_time(
+  edit bucket: Bucket,
+  step: u64,
+  calls: [TimedCall],
+) -> Bool {
   require bucket.ticks_per_second > 0, bucket.available_calls() == bucket.limits.burst
   require calls.size > 0, bucket.last_reading <= calls[0].reading
   require fits_clock(calls, step, bucket.limits.calls_per_second)
@@ -567,7 +586,11 @@ pub fn is_served_in_true_time(edit bucket: Bucket, step: u64, calls: [TimedCall]
 // **Busy guest.** One that calls at least every 1 / `calls_per_second` seconds of true time is
 // served every whole call that its rate earns, from its first call until a step before its last.
 // The burst has to hold what a step of the clock earns, and two calls more.
-pub fn count_served_in_true_time(edit bucket: Bucket, step: u64, calls: [TimedCall]) -> Size {
+pub fn busy_guest_gets_at_least_in_true_time(
+  edit bucket: Bucket,
+  step: u64,
+  calls: [TimedCall],
+) -> Size {
   require bucket.ticks_per_second > 0
   require calls.size > 0, bucket.last_reading <= calls[0].reading
   require fits_clock(calls, step, bucket.limits.calls_per_second)
@@ -603,7 +626,7 @@ pub fn count_served_in_true_time(edit bucket: Bucket, step: u64, calls: [TimedCa
 // **Noisy guest.** Between two true times, it gets no more units than its burst, plus what its rate
 // earns in that time and one step of the clock. `start` and `end` are in ticks, and finer times
 // round inward, so `start` may be just after `end`.
-pub fn count_served_up_to_true_time(
+pub fn noisy_guest_gets_at_most_in_true_time(
   edit bucket: Bucket,
   step: u64,
   start: u64,
@@ -620,7 +643,13 @@ pub fn count_served_up_to_true_time(
   claim result <= limits.burst + limits.calls_per_second * (end - start + step) / frequency
 
   earliest = start.saturating_sub(step)
-  count_served_up_to_rate(edit bucket, earliest, end, bucket.limits.calls_per_second, events)
+  noisy_guest_gets_at_most_the_fastest_rate(
+    edit bucket,
+    earliest,
+    end,
+    bucket.limits.calls_per_second,
+    events,
+  )
 }
 
 // Whether a clock that moves `step` ticks at a time could have given these calls their readings.
