@@ -162,7 +162,7 @@ A grant is paid for before its work is done. Once the work has stopped, give bac
 - Count an entry that failed as used. Otherwise a guest whose first entry always fails has it tried for free, as often as it likes.
 
 ## What's proved
-These hold for a bucket that `new` made, with any limits, frequency and readings. Time is as the readings show it, except under "In true time". The laws about runs of calls are in proved.stet.
+These hold for a bucket that `new` made, with any limits, frequency and readings. Time is as the readings show it, except under "In true time". The laws about runs of calls are in laws/, and proved.stet lists them.
 
 **Each call**
 - A vCPU's credit never exceeds its cap, however long it sat idle and however its limits change.

@@ -5,7 +5,7 @@ set -eu
 
 work=$(mktemp -d)
 trap 'rm -rf "$work"' EXIT
-cp -R ./*.stet ./*.tests README.md hosts test "$work"
+cp -R ./*.stet ./*.tests README.md hosts laws test "$work"
 cd "$work"
 
 # Prints README.md's code in the language $1.
