@@ -81,32 +81,29 @@ pub fn noisy_guest_gets_at_most_the_fastest_rate(
 }
 
 // **Noisy guest.** Between two true times, it gets no more units than its burst, plus what its rate
-// earns in that time and one step of the clock. `start` and `end` are in ticks, and finer times
-// round inward, so `start` may be just after `end`.
+// earns in that time and one `step` of the clock, which is the most that a reading lags. The times
+// are in whole ticks, and finer ones round inward, so `start_tick` may be just after `end_tick`.
 pub fn noisy_guest_gets_at_most_in_true_time(
   edit bucket: Bucket,
   step: u64,
-  start: u64,
-  end: u64,
+  start_tick: u64,
+  end_tick: u64,
   events: [Event],
 ) -> i128 {
-  require bucket.ticks_per_second > 0, start <= end + step
+  require bucket.ticks_per_second > 0, start_tick <= end_tick + step
   require every event in events { event is not :change(_, _) }
-  require every event in events { event.reading() <= end and start <= event.reading() + step }
+  require every event in events {
+    event.reading() <= end_tick and start_tick <= event.reading() + step
+  }
 
   spec limits = old bucket.limits
   spec frequency = old bucket.ticks_per_second
 
-  claim result <= limits.burst + limits.calls_per_second * (end - start + step) / frequency
+  claim result
+    <= limits.burst + limits.calls_per_second * (end_tick - start_tick + step) / frequency
 
-  earliest = start.saturating_sub(step)
-  noisy_guest_gets_at_most_the_fastest_rate(
-    edit bucket,
-    earliest,
-    end,
-    bucket.limits.calls_per_second,
-    events,
-  )
+  (earliest, rate) = (start_tick.saturating_sub(step), bucket.limits.calls_per_second)
+  noisy_guest_gets_at_most_the_fastest_rate(edit bucket, earliest, end_tick, rate, events)
 }
 
 fn sets_no_rate_above(event: Event, fastest: u32) -> Bool {

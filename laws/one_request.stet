@@ -1,4 +1,4 @@
-// What a single request's wait and its giving back come to, when they're put to the test.
+// The exact answers to one request: the reading to wait for, and what giving back its rest leaves.
 
 import /limiter { Bucket }
 import ./events { Request }

@@ -125,8 +125,8 @@ pub fn parked_guest_gets_at_least_when_working(
 
   (rate, frequency) = (bucket.limits.calls_per_second, bucket.ticks_per_second)
 
-  // The deadline is in a TimedCall's units, in which a tick is `rate`, and a unit of work
-  // `frequency`.
+  // The deadline is a reading times `rate`, since a unit's 1 / `rate` seconds needn't be a whole
+  // number of ticks. So a tick adds `rate` to it, and a unit of work adds `frequency`.
   var granted: i128 = 0, deadline = i128(start) * rate
   for piece in pieces {
     invariant if bucket.last_reading < start {
