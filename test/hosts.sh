@@ -9,15 +9,15 @@ stet build limiter.stet --lib c --freestanding -o "$out"
 cc -O2 -ffreestanding -fno-stack-protector -c "$out/limiter_rt.c" -o "$out/limiter_rt.o"
 
 compile() {
-  cc -O2 -Wall -Wextra -Werror -iquote "$out" "hosts/c/$1.c" \
-    "$out/limiter_rt.o" "$out/liblimiter.a" -pthread -o "$out/$1"
+  cc -O2 -Wall -Wextra -Werror -iquote "$out" "$1" \
+    "$out/limiter_rt.o" "$out/liblimiter.a" -pthread -o "$out/$(basename "$1" .c)"
 }
 
-compile demo
+compile hosts/c/demo.c
 "$out/demo" >"$out/demo.txt"
 diff -u test/demo.expected "$out/demo.txt"
 
-compile tests
+compile test/c/tests.c
 "$out/tests"
 
 # The library needs no symbol from outside itself, so its machine code can't reach an allocator.

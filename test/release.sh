@@ -18,11 +18,11 @@ dist/demo | diff -u test/demo.expected -
 readme_block text >beginning.txt
 head -n "$(wc -l <beginning.txt)" test/demo.expected | diff -u beginning.txt -
 
-sh hosts/c/check_header.sh dist/c
+sh test/release/check_header.sh dist/c
 
 # Builds its C example with the given flags, and runs its tests.
 run_example() {
-  for source in hosts/c/readme_test.c hosts/c/readme_runs.c dist/c/limiter_rt.c; do
+  for source in test/c/readme_test.c test/c/readme_runs.c dist/c/limiter_rt.c; do
     cc -O2 -Wall -Wextra -Werror -ffreestanding "$@" -iquote . -iquote dist/c -c "$source"
   done
   for tests in readme_test readme_runs; do
@@ -50,7 +50,7 @@ if [ "$(uname -m)" = x86_64 ]; then
   # A hypervisor with no C library keeps its own assertion, whether or not C's are turned off.
   for assertions in -DNDEBUG -UNDEBUG; do
     cc -O2 -Wall -Wextra -Werror -ffreestanding -fno-stack-protector -nostdlib -static $assertions \
-      -iquote dist/c hosts/c/own_checks.c dist/c/limiter_rt.c dist/c/liblimiter.a -o own_checks
+      -iquote dist/c test/c/own_checks.c dist/c/limiter_rt.c dist/c/liblimiter.a -o own_checks
     ./own_checks
   done
 
