@@ -3,6 +3,7 @@
 // test/release.sh copies the example to example.c.
 
 #include "example.c"
+#include "random.h"
 #include <assert.h>
 #include <string.h>
 
@@ -27,39 +28,29 @@ void park_until(UNUSED struct vcpu *vcpu, uint64_t reading) {
   state = parked_with_timer, timer = reading;
 }
 
-// This is xorshift, with a fixed seed so that a failure repeats.
-static uint64_t random_bits(void) {
-  static uint64_t bits = 1;
-  bits ^= bits << 13;
-  bits ^= bits >> 7;
-  bits ^= bits << 17;
-  return bits;
-}
-
 // Returns a number of up to `bits` bits, and half the time one that's near the size of a piece.
-static uint64_t random_number(unsigned bits) {
-  if (random_bits() % 2 == 0) return random_bits() % 100;
-  uint64_t mask = UINT64_MAX >> (63 - random_bits() % bits);
-  return random_bits() % 4 == 0 ? mask : random_bits() & mask;
+static uint64_t random_often_small(unsigned bits) {
+  return random_bits() % 2 == 0 ? random_bits() % 100 : random_any_size(bits);
 }
 
 static uint64_t at_least(uint64_t low, uint64_t number) { return number < low ? low : number; }
 
-static limiter_Limits random_limits(void) {
+// A rate or a burst of 0 pauses a batch, so each is 0 at least one time in eight.
+static limiter_Limits random_limits_often_paused(void) {
   limiter_Limits limits;
-  limits.calls_per_second = random_bits() % 8 == 0 ? 0 : random_number(32);
-  limits.burst = random_bits() % 8 == 0 ? 0 : random_number(32);
+  limits.calls_per_second = random_bits() % 8 == 0 ? 0 : random_often_small(32);
+  limits.burst = random_bits() % 8 == 0 ? 0 : random_often_small(32);
   return limits;
 }
 
 // One in four is early, by a tick or by much more, and a few are at the end of the clock.
 static uint64_t random_reading(void) {
-  if (random_bits() % 200 == 0) return UINT64_MAX - random_number(40);
+  if (random_bits() % 200 == 0) return UINT64_MAX - random_often_small(40);
   switch (random_bits() % 8) {
     case 0: return last_reading - (last_reading > 0);
-    case 1: return last_reading - random_number(40) % at_least(1, last_reading);
+    case 1: return last_reading - random_often_small(40) % at_least(1, last_reading);
     case 2: return last_reading;
-    default: return last_reading + random_number(40);
+    default: return last_reading + random_often_small(40);
   }
 }
 
@@ -123,7 +114,7 @@ static uint32_t ask(uint64_t now) {
 // The work may stop early, and the limits may change while it runs.
 static void work(uint32_t granted) {
   uint32_t tried = random_bits() % 2 == 0 ? granted : random_bits() % granted;
-  if (random_bits() % 4 == 0) try_change(random_limits(), random_reading());
+  if (random_bits() % 4 == 0) try_change(random_limits_often_paused(), random_reading());
   while (!try_giving_back(granted, tried, random_reading())) {}
   entries_left -= tried;
 }
@@ -151,8 +142,8 @@ static void finish(uint64_t ticks_per_second) {
 
 int main(void) {
   for (int run = 0; run < 20000; run++) {
-    uint64_t ticks_per_second = at_least(1, random_number(32));
-    start(ticks_per_second, random_number(40));
+    uint64_t ticks_per_second = at_least(1, random_often_small(32));
+    start(ticks_per_second, random_often_small(40));
 
     // A vCPU's batch may also come before it has a bucket.
     if (run % 10 == 0) {
@@ -161,10 +152,10 @@ int main(void) {
     }
 
     for (int step = 0; step < 50; step++) {
-      if (entries_left == 0) entries_left = at_least(1, random_number(10));
+      if (entries_left == 0) entries_left = at_least(1, random_often_small(10));
       uint64_t now = random_reading();
       switch (random_bits() % 8) {
-        case 0: try_change(random_limits(), now); break;
+        case 0: try_change(random_limits_often_paused(), now); break;
         case 1: make_hypercall(now); break;
         case 2: if (random_bits() % 4 == 0) start(ticks_per_second, now); break;
         default: {

@@ -1,6 +1,7 @@
 // Tests the built library through its C header, at sizes that a real host has.
 
 #include "limiter.h"
+#include "random.h"
 #include <assert.h>
 #include <pthread.h>
 #include <string.h>
@@ -202,25 +203,10 @@ static limiter_LimitsChange model_set_limits(struct model *model, limiter_Limits
   return limiter_LimitsChange_applied;
 }
 
-// This is xorshift, with a fixed seed so that a failure repeats.
-static uint64_t random_bits(void) {
-  static uint64_t state = 1;
-  state ^= state << 13;
-  state ^= state >> 7;
-  state ^= state << 17;
-  return state;
-}
-
-// Returns a number of up to `bits` bits. Each length is as likely, and one in four is all ones.
-static uint64_t random_number(unsigned bits) {
-  uint64_t mask = UINT64_MAX >> (63 - random_bits() % bits);
-  return random_bits() % 4 == 0 ? mask : random_bits() & mask;
-}
-
-static limiter_Limits random_limits(void) {
+static limiter_Limits random_limits_of_any_size(void) {
   limiter_Limits limits;
-  limits.calls_per_second = random_number(32);
-  limits.burst = random_number(32);
+  limits.calls_per_second = random_any_size(32);
+  limits.burst = random_any_size(32);
   return limits;
 }
 
@@ -229,30 +215,30 @@ static limiter_Limits random_limits(void) {
 static void the_machine_code_agrees_with_a_model_at_every_size(void) {
   unsigned verdicts[3] = {0}, answers[5] = {0}, whole_refunds = 0, partial_refunds = 0;
   for (int run = 0; run < 200000; run++) {
-    struct model model = {.limits = random_limits()};
-    while (model.frequency == 0) model.frequency = random_number(64);
+    struct model model = {.limits = random_limits_of_any_size()};
+    while (model.frequency == 0) model.frequency = random_any_size(64);
     model.held.calls = model.uncharged.calls = model.limits.burst;
     limiter_Bucket bucket = bucket_of(model.limits, model.frequency);
 
     for (int step = 0; step < 60; step++) {
       // A sum that wraps is an earlier reading, as some should be.
-      uint64_t gap = random_bits() % 4 == 0 ? 0 : random_number(64);
+      uint64_t gap = random_bits() % 4 == 0 ? 0 : random_any_size(64);
       uint64_t now = random_bits() % 16 == 0 ? model.clock - gap : model.clock + gap;
 
       if (random_bits() % 6 == 0) {
-        uint32_t unused = random_number(32);
+        uint32_t unused = random_any_size(32);
         limiter_Refund refund = limiter_Bucket_give_back(&bucket, unused, now);
         int64_t units = refund.kind == limiter_Refund_came_back ? (int64_t)refund.came_back : -1;
         assert(units == model_give_back(&model, unused, now));
         whole_refunds += units > 0 && units == unused;
         partial_refunds += units > 0 && units < unused;
       } else if (random_bits() % 8 == 0) {
-        limiter_Limits limits = random_limits();
+        limiter_Limits limits = random_limits_of_any_size();
         assert(limiter_Bucket_set_limits(&bucket, &limits, now) ==
                model_set_limits(&model, limits, now));
       } else if (random_bits() % 2 == 0) {
-        uint32_t least = random_number(32);
-        uint32_t most = random_bits() % 4 == 0 ? least : random_number(32);
+        uint32_t least = random_any_size(32);
+        uint32_t most = random_bits() % 4 == 0 ? least : random_any_size(32);
         limiter_Answer answer = limiter_Bucket_request(&bucket, least, most, now);
         model_check_request(&model, least, most, now, answer);
         answers[answer.kind]++;
