@@ -72,7 +72,7 @@ pub type Bucket {
   claim @credit + @returnable <= @limits.burst * @ticks_per_second
 
 // Each method that edits a bucket repeats one Clock claim, since the C header would list a
-// `claim every method` as not proved. test/release.sh checks that no export leaves it out.
+// `claim every method` as not proved. A check in test/release/ sees that no export omits it.
 
 // Returns a full bucket as of the reading `now`, or none if `ticks_per_second`, which is the host
 // clock's frequency, is 0.

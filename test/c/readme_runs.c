@@ -1,6 +1,6 @@
 // Runs README.md's C example as a hypervisor would, with drawn batches, limits and readings. It
 // checks that nothing the example is asked for is lost, and that every batch can finish.
-// test/release.sh copies the example to example.c.
+// test/release/check_example.sh copies the example to example.c.
 
 #include "example.c"
 #include "random.h"

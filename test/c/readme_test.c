@@ -1,5 +1,5 @@
-// Tests README.md's C example, which test/release.sh copies to example.c. Each test starts from a
-// new vCPU, and says with `saw` all that the example has asked of the hypervisor.
+// Tests README.md's C example, which test/release/check_example.sh copies to example.c. Each test
+// starts from a new vCPU, and says with `saw` all that the example has asked of the hypervisor.
 
 #include "example.c"
 #include <assert.h>

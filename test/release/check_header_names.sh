@@ -1,10 +1,9 @@
-#!/bin/sh
 # Checks that including limiter.h leaves all of a hypervisor's own names alone, in several kinds of
 # build. The header may add names that begin with `limiter_`, and what C's three headers of basic
-# types declare. test/release.sh runs this, with the header's folder as its argument.
-set -eu
+# types declare.
+. test/release/helpers.sh
 
-release=$(cd "$1" && pwd)
+release=$PWD/dist/c
 work=$(mktemp -d)
 trap 'rm -rf "$work"' EXIT
 cd "$work"
@@ -26,8 +25,8 @@ check() {
   done
 
   # It defines, changes or removes no other macro, and includes no other header.
-  diff -u without.macros with.macros
-  diff -u without.headers with.headers
+  diff -u without.macros with.macros || fail "limiter.h changes the macros above, with $*"
+  diff -u without.headers with.headers || fail "limiter.h includes the headers above, with $*"
 
   # Each other word in it is still free to be a hypervisor's variable. C++ has more keywords, and
   # gets the same declarations.
@@ -35,7 +34,7 @@ check() {
     comm -13 without.words with.words | grep -vxE "limiter_.*|$keywords" |
       sed 's/.*/extern struct own &;/' | cat - with.c >names.c
   esac
-  $compile -fsyntax-only names.c
+  $compile -fsyntax-only names.c || fail "limiter.h takes the names above, with $*"
 }
 
 # A hypervisor's own checks, which it may also keep in headers that are named like the C library's.
