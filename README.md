@@ -75,6 +75,7 @@ bool may_serve(struct vcpu *vcpu, uint64_t now) {
 - A burst that's too small for the clock is accepted with no warning, since the library isn't told the step. With a burst of 1, a guest that makes its allowed 7 calls a second on a 3 GHz clock is served 4.
 - Credit over the cap is dropped, even a fraction of a call. So with a burst of 1, a guest that calls at its rate, or slightly faster, may get only half of it.
 - A raised rate or a lifted cap counts only from the change. So a guest that has paused for 1/rate seconds at the new rate can still be throttled just after one.
+- Raising the burst doesn't top up a guest whose rate is 0, though the answer is `applied`. The new room has to be earned, and that rate earns nothing. A guest that has spent a burst of 5 is still throttled after it's raised to 100, until it's given a rate.
 - Only `new` makes a bucket that serves calls. One of all zero bytes, as in a cleared vCPU struct, serves nothing and has 0 calls available, even after `set_limits` has answered `applied`. Never pass any other bytes, such as uninitialized memory or a bucket that a guest could write to. Nothing checks them, so they may serve without limit or stop the hypervisor.
 - Use a bucket from one thread at a time. If an operator's thread calls `set_limits`, lock that vCPU's bucket, and read the clock inside the lock. Different vCPUs need no lock between them.
 - The last reading is each vCPU's own, so a reading that's earlier than another vCPU's is accepted.
@@ -147,6 +148,7 @@ bool change_limits(struct vcpu *vcpu, limiter_Limits limits, uint64_t now) {
 - **A rate or a burst of 0 pauses a batch, and doesn't fail it.** Once its next piece can't be granted under those limits, it stays parked with no timer, until a change of limits or a new bucket wakes it. So does a batch on a cleared bucket. Only an empty batch fails.
 - **If a change of limits or a giving back is refused, repeat it with a fresh reading.** A reading can be a tick early, as when two processors' clocks differ slightly, and then the call has done nothing. Until it's repeated, a guest that was to be blocked is still served, or its unused units are still spent. A refused batch asks again by itself, a tick later, and reports each refusal. If they go on, make a new bucket. Give it the operator's latest limits, and not the first ones that `start_vcpu` has, or a blocked guest is served again.
 - A woken vCPU always has to ask again, since nothing was reserved for it. If it's woken too soon, it's given the same reading.
+- **Ordinary hypercalls can put off a waiting request for ever,** since they spend the credit that it's waiting for. If they come as fast as the rate earns them, it's told a later reading each time that it asks.
 - Invalid, wait and never cost nothing, so a guest can repeat them as freely as throttled calls. Do none of the work before it's granted.
 
 ## Give back what wasn't used

@@ -219,6 +219,14 @@ test "nothing is reserved for a waiting request" {
   expect bucket.request(50, 50, 510) == :granted(50)
 }
 
+test "ordinary hypercalls at the guest's rate keep putting off a waiting request" {
+  var bucket = full_bucket(rate: 100, burst: 50)
+  expect bucket.request(50, 50, 0) == :granted(50)
+  for now in u64(10)..=10_000 by 10 {
+    expect bucket.decide(now) == :serve and bucket.request(50, 50, now) == :wait_until(now + 500)
+  }
+}
+
 test "a change of limits during a wait changes the answer" {
   var bucket = full_bucket(rate: 100, burst: 50)
   expect bucket.request(50, 50, 0) == :granted(50)
