@@ -1,9 +1,11 @@
 # Per-vCPU hypercall limiter
 
-A library that a hypervisor written in C calls before it serves each hypercall, so that one noisy guest can't starve the rest. Each vCPU has a token bucket that refills at its rate, up to its burst cap. A batch can be charged by its size and give back what it didn't use, and a vCPU that has to wait is told until when. A decision takes a few nanoseconds, however long the vCPU was idle, and the library needs no heap and no C library.
+This library stops one noisy guest from starving the others of a hypervisor that's written in C. The hypervisor calls it before it serves each hypercall, and is told whether that vCPU may have it.
+
+Each vCPU has a bucket of credit, and each hypercall spends some. An operator sets the *rate* at which the bucket refills, and the *burst*, which is its cap. A batch can be charged by its size and give back what it didn't use, and a vCPU that has to wait is told until when. A decision takes a few nanoseconds, however long the vCPU was idle, and the library needs no heap and no C library.
 
 ## Build it, and run the demo
-The demo, hosts/c/demo.c, simulates a busy guest, a quiet one, and a batching one that's parked between pieces.
+These commands build the library and run hosts/c/demo.c, which simulates a busy guest, a quiet one, and one that sends batches.
 
 ```sh
 stet release limiter.stet --lib c --freestanding -o dist/c
@@ -12,7 +14,7 @@ cc -O2 -iquote dist/c hosts/c/demo.c dist/c/limiter_rt.c dist/c/liblimiter.a -o 
 dist/demo
 ```
 
-It begins:
+The demo's output begins like this. The busy guest is held to its limits, and the quiet one is always served.
 
 ```text
 First second, at 1000 calls a second with a burst of 200
@@ -24,13 +26,9 @@ First second, at 1000 calls a second with a burst of 200
 
 Once it's trimmed, the header's own names all begin with `limiter_`, so a file that wants the C library's `assert` has to include that itself. It still includes `<stdbool.h>`, `<stddef.h>` and `<stdint.h>`, which come with the compiler. Take `bool`, `uint64_t` and their other names from those, since a different definition of one would clash.
 
-In a hypervisor, compile limiter_rt.c with `-ffreestanding`. If you build for x86-64 without SSE, add `'-D__builtin_ia32_stmxcsr()=0'` wherever the header is included. The header names that builtin, though this library never uses it.
+## Decide each hypercall
+Give each vCPU a bucket when it starts, and call `may_serve` before each hypercall. The library has no clock of its own, so each call takes `now`, a *reading* of the host's clock in ticks.
 
-**Stack.** On x86-64, a call needs at most 176 bytes for the library's own frames, and 112 if it isn't `request` or `give_back`. Add what your own C takes, with the header's inline wrappers, and any interrupt handlers. The library doesn't recurse, so no input needs more. The header gives that figure as `limiter_stet_own_stack`. Its `limiter_stet_stack`, 73,728 bytes, is the same with a wide margin: leave that much if you can, since a release's checks assume it. On a small kernel stack, budget from the first, and check it in your own build's header. Nothing checks the stack at run time.
-
-**Indirect branch tracking.** As the header warns, the archive has no IBT note, so a hypervisor that links it loses indirect branch tracking. It can keep its shadow stack, if all of its C is compiled with `-fcf-protection`, including limiter_rt.c.
-
-## Use it
 ```c
 #include "limiter.h"
 
@@ -60,38 +58,100 @@ bool may_serve(struct vcpu *vcpu, uint64_t now) {
 }
 ```
 
-| `limiter_Bucket_…` | What it does |
+The library has six functions, whose names begin with `limiter_Bucket_`.
+
+| Function | What it does |
 |-|-|
-| `new(&limits, ticks_per_second, now)` | Makes a full bucket. It's none only if `ticks_per_second` is 0. |
-| `decide(&bucket, now)` | Returns `serve`, which costs one call's credit, `throttle` or `clock_went_backwards`. |
-| `request(&bucket, least, most, now)` | Charges a hypercall by its cost, or says when to come back. See the next section. |
-| `give_back(&bucket, unused, now)` | Returns the unused units of a grant to the credit. See "Give back what wasn't used". |
-| `set_limits(&bucket, &limits, now)` | Returns `applied` or `clock_went_backwards`. Time up to `now` earns at the old limits. Credit over a lowered cap is dropped, and a raised cap has to be earned. |
-| `available_calls(&bucket)` | Returns the whole calls in credit, as of the last reading. |
+| `new(&limits, ticks_per_second, now)` | It makes a full bucket, and returns none only if `ticks_per_second` is 0. |
+| `decide(&bucket, now)` | It returns `serve`, `throttle` or `clock_went_backwards`. A hypercall that's served costs one *unit* of credit. |
+| `request(&bucket, least, most, now)` | It grants a costly hypercall from `least` to `most` units, or says when to come back. See [Charge a batch by its cost](#charge-a-batch-by-its-cost). |
+| `give_back(&bucket, unused, now)` | It returns the unused units of a grant to the credit. |
+| `set_limits(&bucket, &limits, now)` | It returns `applied` or `clock_went_backwards`. See [Choose a vCPU's limits](#choose-a-vcpus-limits). |
+| `available_calls(&bucket)` | It returns the whole calls in credit, as of the last reading. |
 
-- Rates and bursts are any 32-bit number, and readings and frequencies any 64-bit one. A rate of 0 never refills, and a burst of 0 serves nothing.
-- **Set the burst to at least 2 more than the rate earns in one step of the clock,** rounded up, or a guest may get less than its rate. A step is how far the reading moves at a time, which can be many ticks. At 1000 calls a second, that's a burst of 3 on a cycle counter, and 6 on a nanosecond clock that moves every 4 ms. If a throttled guest has to wait before it calls again, add what that wait earns.
-- **On a coarse clock, a guest can get more than its burst at once.** In any stretch of true time, while the limits aren't changed, it gets at most the burst, plus what the rate earns in that time and one step of the clock. At 1000 calls a second, with a burst of 6 on a clock that moves every 4 ms, 10 calls can be served in an instant: 6 just before a step, and 4 just after it.
-- A burst that's too small for the clock is accepted with no warning, since the library isn't told the step. With a burst of 1, a guest that makes its allowed 7 calls a second on a 3 GHz clock is served 4.
-- Credit over the cap is dropped, even a fraction of a call. So with a burst of 1, a guest that calls at its rate, or slightly faster, may get only half of it.
-- A raised rate or a lifted cap counts only from the change. So a guest that has paused for 1/rate seconds at the new rate can still be throttled just after one.
-- Raising the burst doesn't top up a guest whose rate is 0, though the answer is `applied`. The new room has to be earned, and that rate earns nothing. A guest that has spent a burst of 5 is still throttled after it's raised to 100, until it's given a rate.
-- Only `new` makes a bucket that serves calls. One of all zero bytes, as in a cleared vCPU struct, serves nothing and has 0 calls available, even after `set_limits` has answered `applied`. Never pass any other bytes, such as uninitialized memory or a bucket that a guest could write to. Nothing checks them, so they may serve without limit or stop the hypervisor.
-- Use a bucket from one thread at a time. If an operator's thread calls `set_limits`, lock that vCPU's bucket, and read the clock inside the lock. Different vCPUs need no lock between them.
-- The last reading is each vCPU's own, so a reading that's earlier than another vCPU's is accepted.
-- A vCPU's readings have to come from one clock that doesn't wrap, even if it moves between processors. If the clock is reset, make a new bucket.
-- One false reading far in the future is accepted and refills the bucket, as a long idle would. Every true one after it is then refused, by `set_limits` too. So report `clock_went_backwards`, as the examples do, and make a new bucket if it goes on.
+Use a bucket from one thread at a time, and give it readings from one clock. Before you build the library into a hypervisor, read [REFERENCE.md](REFERENCE.md). It has the compiler's flags, the stack that a call needs, the rules for clocks and threads, and every answer that a request can get.
 
-## Charge by cost, and park a vCPU
-A *unit* is what an ordinary hypercall costs, and comes from the same credit. A request names the least and the most units that it will take, both 32-bit numbers. They're equal for work that can't be split. For a batch that can be continued later, the least is the smallest piece worth doing. The answer's `kind` is the first of these that applies:
+## What's proved
+`stet prove` proves these promises for a bucket that `new` made, with any limits, frequency and readings. Time is as the readings show it, except under "In true time".
 
-| `limiter_Answer_…` | When | What changes |
-|-|-|-|
-| `clock_went_backwards` | `now` is earlier than the last reading. | Nothing. |
-| `invalid` | The least is 0, or above the most. | Nothing, not even the last reading. |
-| `granted` | The credit covers the least. `.granted` is the most, or the whole units in credit if those are fewer. | Exactly that is charged, and any fraction is kept. |
-| `wait_until` | `.wait_until` is the earliest reading at which it would be granted, if nothing is charged or given back and the limits don't change meanwhile. | `now` becomes the last reading. Nothing is charged or reserved. |
-| `never_granted` | There's no such 64-bit reading, as when the least is above the burst, the rate is 0 or the bucket is a cleared one. | The same. |
+### Each call
+- A vCPU's credit never exceeds its cap, however long it sat idle and however its limits change.
+- Refilling in one step gives the same credit as refilling one tick at a time, and a hypercall is served exactly when that credit pays for it.
+- A reading is refused exactly when it's earlier than that vCPU's last one, and then nothing changes.
+- Deciding a hypercall or a request, or giving back, never allocates or frees memory, never panics, and always returns.
+
+### Each request
+- A request is refused for the clock, found invalid or granted exactly when [its table of answers](REFERENCE.md#the-answers-to-a-request) says, and changes only what that table says.
+- The reading to wait for is exact. Left alone, the same request is granted then or at any later reading, and at no earlier one. After never, no reading would do.
+
+### Giving back
+- If nothing else has reached the bucket since the grant, the vCPU is left with exactly the credit that it would have if it had been granted only what it used. If it's also still the grant's reading, all of the unused units come back.
+- Whatever has happened since, the credit rises by the units given back, up to a limit: what requests were charged, less what has already come back or would have spilled over the cap. The answer is the rise in whole units, and never more than was given back.
+- Until units are given back, they make no difference to whether a hypercall or a request is granted, or to what it's charged.
+
+### A noisy guest
+- Over any stretch of time, however a guest mixes requests and ordinary hypercalls, it gets no more units than the burst that it had at the start, plus what each rate earned while it was in force. So changing the limits never hands out a unit.
+- That holds whatever is given back, and whenever. Units given back come off the count, but only as far as requests were granted units in that stretch.
+
+### A quiet guest
+These hold if its burst isn't 0 at any time in its pause.
+- A hypercall that comes at least 1/rate seconds after the vCPU's last reading is served.
+- Changing the limits doesn't restart the pause. A call is served if the rates in force since the guest's last call have earned it, as they have after 1/rate seconds at the lowest of them.
+- Its first call needs no pause, if its burst hasn't been 0 since `new`.
+
+### A busy guest
+While its limits aren't changed, it's served every whole call that its rate earns from its first call to its last, if either of these holds:
+- Its burst is at least 2, and its calls are never more than 1/rate seconds apart.
+- It calls until it's throttled, each time at a single reading, and always comes back before its rate has earned more than its burst less 1. Then it also gets all the calls that it had in credit.
+
+### A parked guest
+A guest is *parked* when the hypervisor stops it until the reading that its request was told to wait for. While its limits aren't changed and its burst is [as advised](#how-large-to-make-the-burst), it loses none of its rate. It keeps the units that `available_calls` showed before its first request, and every whole unit earned from that request to the bucket's last reading. Each was either granted and not given back, or is still in the bucket.
+
+That holds in either of these cases. *On time* means less than a step of the clock plus the timer's lateness after the reading that it was last told to wait for.
+- It repeats one request until it must wait, each time at a single reading, and gives nothing back. It comes back on time, and not early. Then what's still in its bucket is less than its least.
+- Its requests differ, or its work takes time, or stops early and the rest is given back before the next request. Each request and each giving back is on time, allowing an extra 1/rate seconds for each unit used since the wait. The extra time is rounded down to whole ticks. Before its first wait, it has only the extra time, counted from its first request.
+
+### In true time
+A *step* is how far the clock's reading moves at a time, which can be many ticks. These hold on a clock whose readings lag by up to a step, while the limits aren't changed.
+- Over any stretch of time, a noisy guest gets no more units than its burst, plus what its rate earns in that time and one step of the clock. Units are counted as they are for a noisy guest above.
+- A guest that starts with a full bucket, and leaves 1/rate seconds between calls, is never throttled if its burst is at least 1 more than a step earns.
+- A guest that calls at least every 1/rate seconds is served every whole call that its rate earns, from its first call until a step before its last, if its burst is at least 2 more than a step earns.
+
+### A cleared bucket
+A *cleared* bucket is one whose fields are all 0, so `new` didn't make it. It never serves a call, never grants a request or has it wait, never panics, and has 0 calls available, whatever limits it's given later. Nothing comes back to it.
+
+### Where the proofs stop
+- The proofs are about the Stet source, and not the machine code or the generated C interface.
+- They say nothing of a bucket that was neither made by `new` nor cleared, or of one that two threads use at once.
+- Each promise that a guest is served assumes that none of its calls is refused for an earlier reading.
+- The promises to quiet and busy guests are for one that makes no requests and gives nothing back meanwhile, since those change the same credit. The promise to a parked guest is for one that makes no ordinary hypercalls.
+- They take the hypervisor's word for what wasn't used. The bound on a noisy guest only limits its real work if the hypervisor gives back true numbers, each one once, and before that vCPU's next request.
+- A unit counts when it's granted, however much later its work is done. So a guest that can put off granted work can do it together with its next burst.
+- They don't cover the hypervisor's timer, or its parking, waking and counting of entries. The example that does those is only tested.
+- They start again at each `new`, which hands out a full burst. So don't let a guest cause one, as by resetting its vCPU, and change limits with `set_limits`.
+- Across a change of limits, they don't cover a busy or parked guest's whole share, or the promises in true time. Lowering the cap drops credit on purpose.
+
+## What's only tested
+`stet test --scripts` runs the tests. test/hosts.sh calls the built library from C, through the header as Stet writes it, and checks these:
+- The machine code agrees with a model on twelve million random steps, with requests and giving back among them, and numbers of every size.
+- A request's time doesn't grow with its cost or its wait, so a million of the largest are answered within seconds. The same goes for giving back.
+- A bucket of all zero bytes is a cleared one, and serves nothing.
+- vCPUs on separate threads each get exactly their share.
+- The demo prints what it should, and the library needs no outside symbol.
+
+test/release.sh runs this page's commands, and then the checks in test/release/:
+- This page's C examples pass their tests. In 20,000 random runs of them, with any limits and with early readings, no batch fails or is left with nothing to resume it, and a change of limits or a giving back says that it's done exactly when it is.
+- The released header lists no claim as unproved.
+- The trimmed header leaves a hypervisor's names alone, in freestanding and hosted builds, with and without `-DNDEBUG`.
+- On x86-64, a hypervisor that has its own `assert` and no C library runs, and so do the examples when they're built without SSE. The library's machine code names no vector or x87 register, and REFERENCE.md gives the header's stack sizes and its warning.
+
+## What's checked at run time, and what isn't
+The header's `set_limits` stops the process if its `limits` pointer points into the bucket, which takes a cast. Nothing checks that the hypervisor passes valid pointers, a valid bucket or true readings, that what it gives back wasn't used, or that it obeys the verdict. The library hasn't been run inside a real hypervisor.
+
+## Charge a batch by its cost
+A request names the least and the most units that it will take, and they come from the same credit as ordinary hypercalls. The two are equal for work that can't be split. For a batch that can be continued later, the least is the smallest piece worth doing. A grant is paid for before its work is done, so once the work has stopped, give back the units that are left.
+
+This continues the first example. It parks a vCPU that has to wait, gives back what wasn't used, and changes the limits.
 
 ```c
 // The hypervisor provides these too.
@@ -143,90 +203,26 @@ bool change_limits(struct vcpu *vcpu, limiter_Limits limits, uint64_t now) {
 }
 ```
 
-- **Set the burst to at least the largest least, plus what the rate earns in one step of the clock and the timer's lateness together,** rounded up. Otherwise the bucket can fill while the vCPU is parked, and it gets less than its rate. Lateness is the longest that a vCPU takes to ask again, once the clock has reached the reading that it was given. For a least of 50, at 1000 a second, with a timer up to 2 ms late, that's a burst of 53 on a cycle counter, and 56 on a nanosecond clock that moves every 4 ms. If the advice for ordinary hypercalls gives more, use that. In the example, a burst below 50 makes the pieces smaller, so the guest is only slower.
-- **After a change of limits, wake a parked vCPU to ask again.** Its reading may now be too early or too late, or the answer may be never. The same goes for a new bucket. Ask and park under the same lock as `set_limits` and the waking, or a change that comes between the two is missed.
-- **A rate or a burst of 0 pauses a batch, and doesn't fail it.** Once its next piece can't be granted under those limits, it stays parked with no timer, until a change of limits or a new bucket wakes it. So does a batch on a cleared bucket. Only an empty batch fails.
-- **If a change of limits or a giving back is refused, repeat it with a fresh reading.** A reading can be a tick early, as when two processors' clocks differ slightly, and then the call has done nothing. Until it's repeated, a guest that was to be blocked is still served, or its unused units are still spent. A refused batch asks again by itself, a tick later, and reports each refusal. If they go on, make a new bucket. Give it the operator's latest limits, and not the first ones that `start_vcpu` has, or a blocked guest is served again.
 - A woken vCPU always has to ask again, since nothing was reserved for it. If it's woken too soon, it's given the same reading.
-- **Ordinary hypercalls can put off a waiting request for ever,** since they spend the credit that it's waiting for. If they come as fast as the rate earns them, it's told a later reading each time that it asks.
-- Invalid, wait and never cost nothing, so a guest can repeat them as freely as throttled calls. Do none of the work before it's granted.
+- **Ordinary hypercalls can put off a waiting request for ever,** since they spend the credit that it's waiting for. If they come as fast as the rate earns them, the request is told a later reading each time that its timer wakes it.
+- **A rate or a burst of 0 pauses a batch, and doesn't fail it.** Once its next piece can't be granted under those limits, it stays parked with no timer, until a change of limits or a new bucket wakes it. So does a batch on a cleared bucket. Only an empty batch fails.
 
-## Give back what wasn't used
-A grant is paid for before its work is done. Once the work has stopped, give back the units that are left, as `work_stopped` does above. That's a 32-bit number, and may be 0. The answer's `kind` is one of these:
+REFERENCE.md says what else a hypervisor has to do when it [parks a vCPU](REFERENCE.md#parking-and-waking) and when it [gives back](REFERENCE.md#giving-back).
 
-| `limiter_Refund_…` | When | What changes |
-|-|-|-|
-| `clock_went_backwards` | `now` is earlier than the last reading. | Nothing. |
-| `came_back` | Otherwise. `.came_back` is how many more whole units can now be spent, by a request or by ordinary hypercalls. | Time up to `now` earns as usual, and `now` becomes the last reading. The units go back into the credit, and any fraction is kept. |
+## Choose a vCPU's limits
+A rate or a burst is any 32-bit number. A rate of 0 never refills, and a burst of 0 serves nothing.
 
-- **Fewer come back if they'd have spilled over the cap** at any time since the grant, because the bucket refilled or its cap was lowered. Only the room that was left then comes back, which may include a fraction. With 45.5 in credit and a burst of 50, giving back 10 fills the bucket, and answers 5. The rest can't be given back later.
-- **Give back only what wasn't used, and before that vCPU's next request.** No more comes back than requests were granted in all, but the library can't tell which grant a unit is from, or whether it was used. An older grant's units would be taken for the newer one's, and the guest could get a second burst.
-- Count an entry that failed as used. Otherwise a guest whose first entry always fails has it tried for free, as often as it likes.
+### How large to make the burst
+A guest may get less than its rate if its burst is too small, since credit over the cap is dropped, even a fraction of a call. How much it needs depends on the clock's step, which is how far the reading moves at a time. If a guest makes requests, use the larger of these two.
 
-## What's proved
-These hold for a bucket that `new` made, with any limits, frequency and readings. Time is as the readings show it, except under "In true time". The laws about runs of calls are in laws/, and proved.stet lists them.
+- **For ordinary hypercalls, set the burst to at least 2 more than the rate earns in one step of the clock,** rounded up. If a throttled guest has to wait before it calls again, add what that wait earns. At 1000 calls a second, that's a burst of 3 on a cycle counter, and 6 on a nanosecond clock that moves every 4 ms.
+- **For requests, set the burst to at least the largest least, plus what the rate earns in one step of the clock and the timer's lateness together,** rounded up. Otherwise the bucket can fill while the vCPU is parked. Lateness is the longest that a vCPU takes to ask again, once the clock has reached the reading that it was given. For a least of 50, at 1000 a second, with a timer up to 2 ms late, that's a burst of 53 on a cycle counter, and 56 on a nanosecond clock that moves every 4 ms. In the example, a burst below 50 makes the pieces smaller, so the guest is only slower.
 
-**Each call**
-- A vCPU's credit never exceeds its cap, however long it sat idle and however its limits change.
-- Refilling in one step gives the same credit as refilling one tick at a time, and a hypercall is served exactly when that credit pays for it.
-- A reading is refused exactly when it's earlier than that vCPU's last one, and then nothing changes.
-- Deciding a hypercall or a request, or giving back, never allocates or frees memory, never panics, and always returns.
+A burst that's too small for the clock is accepted with no warning, since the library isn't told the step. With a burst of 1, a guest that calls at its rate, or slightly faster, may get only half of it. One that makes its allowed 7 calls a second on a 3 GHz clock is served 4.
 
-**Each request**
-- It's refused for the clock, found invalid or granted exactly when the table above says, and changes only what the table says.
-- The reading to wait for is exact. Left alone, the same request is granted then or at any later reading, and at no earlier one. After never, no reading would do.
+**On a coarse clock, a guest can get more than its burst at once.** In any stretch of true time, while the limits aren't changed, it gets at most the burst, plus what the rate earns in that time and one step of the clock. At 1000 calls a second, with a burst of 6 on a clock that moves every 4 ms, 10 calls can be served in an instant: 6 just before a step, and 4 just after it.
 
-**Giving back**
-- If nothing else has reached the bucket since the grant, the vCPU is left with exactly the credit that it would have if it had been granted only what it used. If it's also still the grant's reading, all of the unused units come back.
-- Whatever has happened since, the credit rises by the units given back, up to a limit: what requests were charged, less what has already come back or would have spilled over the cap. The answer is the rise in whole units, and never more than was given back.
-- Until units are given back, they make no difference to whether a hypercall or a request is granted, or to what it's charged.
-
-**A noisy guest**
-- Over any stretch of time, however it mixes requests and ordinary hypercalls, it gets no more units than the burst that it had at the start, plus what each rate earned while it was in force. So changing the limits never hands out a unit.
-- That holds whatever is given back, and whenever. Units given back come off the count, but only as far as requests were granted units in that stretch.
-
-**A quiet guest,** whose burst isn't 0 at any time in its pause
-- A hypercall that comes at least 1/rate seconds after the vCPU's last reading is served.
-- Changing the limits doesn't restart the pause. A call is served if the rates in force since the guest's last call have earned it, as they have after 1/rate seconds at the lowest of them.
-- Its first call needs no pause, if its burst hasn't been 0 since `new`.
-
-**A busy guest,** while its limits aren't changed, is served every whole call that its rate earns from its first call to its last, if either of these holds:
-- Its burst is at least 2, and its calls are never more than 1/rate seconds apart.
-- It calls until it's throttled, each time at a single reading, and always comes back before its rate has earned more than its burst less 1. Then it also gets all the calls that it had in credit.
-
-**A parked guest,** while its limits aren't changed and its burst is as advised, loses none of its rate. It keeps the units that `available_calls` showed before its first request, and every whole unit earned from that request to the bucket's last reading. Each was either granted and not given back, or is still in the bucket. That holds in either of these cases, where *on time* means less than a step plus the timer's lateness after the reading that it was last told to wait for:
-- It repeats one request until it must wait, each time at a single reading, and gives nothing back. It comes back on time, and not early. Then what's still in its bucket is less than its least.
-- Its requests differ, or its work takes time, or stops early and the rest is given back before the next request. Each request and each giving back is on time, allowing an extra 1/rate seconds for each unit used since the wait. The extra time is rounded down to whole ticks. Before its first wait, it has only the extra time, counted from its first request.
-
-**In true time,** on a clock whose readings lag by up to a step, and while the limits aren't changed:
-- Over any stretch of time, a noisy guest gets no more units than its burst, plus what its rate earns in that time and one step of the clock. Units are counted as they are for a noisy guest above.
-- A guest that starts with a full bucket, and leaves 1/rate seconds between calls, is never throttled if its burst is at least 1 more than a step earns.
-- A guest that calls at least every 1/rate seconds is served every whole call that its rate earns, from its first call until a step before its last, if its burst is at least 2 more than a step earns.
-
-**A cleared bucket,** whose fields are all 0, never serves a call, never grants a request or has it wait, never panics, and has 0 calls available, whatever limits it's given later. Nothing comes back to it.
-
-### Where the proofs stop
-- They're about the Stet source, and not the machine code or the generated C interface.
-- They say nothing of a bucket that was neither made by `new` nor cleared, or of one that two threads use at once.
-- Each promise that a guest is served assumes that none of its calls is refused for an earlier reading.
-- The promises to quiet and busy guests are for one that makes no requests and gives nothing back meanwhile, since those change the same credit. The promise to a parked guest is for one that makes no ordinary hypercalls.
-- They take the hypervisor's word for what wasn't used. The bound on a noisy guest only limits its real work if the hypervisor gives back true numbers, each one once, and before that vCPU's next request.
-- A unit counts when it's granted, however much later its work is done. So a guest that can put off granted work can do it together with its next burst.
-- They don't cover the hypervisor's timer, or its parking, waking and counting of entries. The example that does those is only tested.
-- They start again at each `new`, which hands out a full burst. So don't let a guest cause one, as by resetting its vCPU, and change limits with `set_limits`.
-- Across a change of limits, they don't cover a busy or parked guest's whole share, or the promises in true time. Lowering the cap drops credit on purpose.
-
-## What's only tested
-test/hosts.sh calls the built library from C, through the header as Stet writes it, and checks that:
-- the machine code agrees with a model on twelve million random steps, with requests and giving back among them, and numbers of every size
-- a request's time doesn't grow with its cost or its wait: a million of the largest are answered within seconds. The same goes for giving back
-- a bucket of all zero bytes is a cleared one, and serves nothing
-- vCPUs on separate threads each get exactly their share
-- the demo prints what it should, and the library needs no outside symbol.
-
-test/release.sh runs this page's commands and its C examples. In 20,000 random runs of those, with any limits and with early readings, no batch fails or is left with nothing to resume it, and a change of limits or a giving back says that it's done exactly when it is.
-
-It checks that the released header lists no claim as unproved, and that the trimmed header leaves a hypervisor's names alone, in freestanding and hosted builds, with and without `-DNDEBUG`. On x86-64, it also runs a hypervisor that has its own `assert` and no C library, runs the examples built without SSE, and checks that the library's machine code names no vector or x87 register, and that this page gives the header's stack sizes and its warning.
-
-## What's checked at run time, and what isn't
-The header's `set_limits` stops the process if its `limits` pointer points into the bucket, which takes a cast. Nothing checks that the hypervisor passes valid pointers, a valid bucket or true readings, that what it gives back wasn't used, or that it obeys the verdict. The library hasn't been run inside a real hypervisor.
+### What a change of limits does
+- The time up to the change earns at the old limits. Credit over a lowered cap is dropped, and a raised cap has to be earned.
+- Raising the burst doesn't top up a guest whose rate is 0, though the answer is `applied`. The new room has to be earned, and that rate earns nothing. A guest that has spent a burst of 5 is still throttled after it's raised to 100, until it's given a rate.
+- A raised rate or a lifted cap counts only from the change. So a guest that has paused for 1/rate seconds at the new rate can still be throttled just after one.

@@ -6,7 +6,7 @@ set -eu
 
 work=$(mktemp -d)
 trap 'rm -rf "$work"' EXIT
-cp -R ./*.stet ./*.tests README.md hosts laws test "$work"
+cp -R ./*.stet ./*.tests README.md REFERENCE.md hosts laws test "$work"
 cd "$work"
 
 readme_code sh >build.sh

@@ -1,4 +1,4 @@
-# Checks that README.md gives the figures and the warning that the header and the tests do.
+# Checks that README.md and REFERENCE.md agree with the header and the tests on their figures.
 . test/release/helpers.sh
 
 # test/c/readme_test.c finds that this is what a coarse clock serves at once.
@@ -24,9 +24,9 @@ any_call=$(macro limiter_stet_own_stack)
 other_calls=$(frame_sizes | grep -vE '^(request|give_back) ' | largest_size)
 with_margin=$(with_comma "$(macro limiter_stet_stack)")
 
-expect_text README.md "at most $any_call bytes for the library's own frames"
-expect_text README.md "own frames, and $other_calls if it isn't"
-expect_text README.md "\`limiter_stet_stack\`, $with_margin bytes"
+expect_text REFERENCE.md "at most $any_call bytes for the library's own frames"
+expect_text REFERENCE.md "own frames, and $other_calls if it isn't"
+expect_text REFERENCE.md "\`limiter_stet_stack\`, $with_margin bytes"
 
 expect_text $header 'no IBT note'
-expect_text README.md 'no IBT note'
+expect_text REFERENCE.md 'no IBT note'

@@ -18,8 +18,8 @@ run_example
 
 if is_x86_64; then
   # This is the flag that's written as `'-D…'`.
-  workaround=$(sed -n "s/.*\`'\(-D[^']*\)'\`.*/\1/p" README.md)
-  [ -n "$workaround" ] || fail "README.md gives no flag for building without SSE"
+  workaround=$(sed -n "s/.*\`'\(-D[^']*\)'\`.*/\1/p" REFERENCE.md)
+  [ -n "$workaround" ] || fail "REFERENCE.md gives no flag for building without SSE"
   run_example -mgeneral-regs-only "$workaround"
   run_example -mno-sse -mno-mmx "$workaround"
 fi
