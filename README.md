@@ -27,7 +27,7 @@ First second, at 1000 calls a second with a burst of 200
 Once it's trimmed, the header's own names all begin with `limiter_`, so a file that wants the C library's `assert` has to include that itself. It still includes `<stdbool.h>`, `<stddef.h>` and `<stdint.h>`, which come with the compiler. Take `bool`, `uint64_t` and their other names from those, since a different definition of one would clash.
 
 ## Decide each hypercall
-Give each vCPU a bucket when it starts, and call `may_serve` before each hypercall. The library has no clock of its own, so each call takes `now`, a *reading* of the host's clock in ticks.
+Give each vCPU a bucket when it starts, and call `may_serve` before each hypercall. The library has no clock of its own, so the hypervisor passes it `now`, a *reading* of the host's clock in ticks.
 
 ```c
 #include "limiter.h"
@@ -72,53 +72,55 @@ The library has six functions, whose names begin with `limiter_Bucket_`.
 Use a bucket from one thread at a time, and give it readings from one clock. Before you build the library into a hypervisor, read [REFERENCE.md](REFERENCE.md). It has the compiler's flags, the stack that a call needs, the rules for clocks and threads, and every answer that a request can get.
 
 ## What's proved
-`stet prove` proves these promises for a bucket that `new` made, with any limits, frequency and readings. Time is as the readings show it, except under "In true time".
+`stet prove` proves these promises for a bucket that `new` made, with any limits, frequency and readings. Time is as the readings show it, except under "In true time". A *step* is how far the clock's reading moves at a time, which can be many ticks.
+
+Each promise says where it's stated. One about a single call is a claim in limiter.stet, where most have a label such as **Cap**. One about a run of calls is a *law*, which is a function in laws/. A law whose name begins with `noisy_guest`, `quiet_guest`, `busy_guest` or `parked_guest` is in the file of that name, and the other two are in laws/one_request.stet.
 
 ### Each call
-- A vCPU's credit never exceeds its cap, however long it sat idle and however its limits change.
-- Refilling in one step gives the same credit as refilling one tick at a time, and a hypercall is served exactly when that credit pays for it.
-- A reading is refused exactly when it's earlier than that vCPU's last one, and then nothing changes.
-- Deciding a hypercall or a request, or giving back, never allocates or frees memory, never panics, and always returns.
+- A vCPU's credit never exceeds its cap, however long it sat idle and however its limits change. See the **Cap** claims on `Bucket`.
+- Refilling in one step gives the same credit as refilling one tick at a time, and a hypercall is served exactly when that credit pays for it. See `in_one_step` in refill.stet, and the **Refill** claim on `decide`.
+- A reading is refused exactly when it's earlier than that vCPU's last one, and then nothing changes. See the **Clock** claims on each function that changes a bucket.
+- Deciding a hypercall or a request, or giving back, never allocates or frees memory, never panics, and always returns. See the first three claims on each of those, and the line `must not panic`.
 
 ### Each request
-- A request is refused for the clock, found invalid or granted exactly when [its table of answers](REFERENCE.md#the-answers-to-a-request) says, and changes only what that table says.
-- The reading to wait for is exact. Left alone, the same request is granted then or at any later reading, and at no earlier one. After never, no reading would do.
+- A request is refused for the clock, found invalid or granted exactly when [its table of answers](REFERENCE.md#the-answers-to-a-request) says, and changes only what that table says. See the claims on `request`.
+- The reading to wait for is exact. Left alone, the same request is granted then or at any later reading, and at no earlier one. After never, no reading would do. The law is `waiting_guest_is_told_the_exact_reading`.
 
 ### Giving back
-- If nothing else has reached the bucket since the grant, the vCPU is left with exactly the credit that it would have if it had been granted only what it used. If it's also still the grant's reading, all of the unused units come back.
-- Whatever has happened since, the credit rises by the units given back, up to a limit: what requests were charged, less what has already come back or would have spilled over the cap. The answer is the rise in whole units, and never more than was given back.
-- Until units are given back, they make no difference to whether a hypercall or a request is granted, or to what it's charged.
+- If nothing else has reached the bucket since the grant, the vCPU is left with exactly the credit that it would have if it had been granted only what it used. If it's also still the grant's reading, all of the unused units come back. The law is `interrupted_guest_pays_exactly_what_it_used`.
+- Whatever has happened since, the credit rises by the units given back, up to a limit: what requests were charged, less what has already come back or would have spilled over the cap. The answer is the rise in whole units, and never more than was given back. See the **Refund** claims on `give_back`, and those on the other functions for the limit.
+- Until units are given back, they make no difference to whether a hypercall or a request is granted, or to what it's charged. See the **Refill** and **Charge** claims on `decide` and `request`.
 
 ### A noisy guest
-- Over any stretch of time, however a guest mixes requests and ordinary hypercalls, it gets no more units than the burst that it had at the start, plus what each rate earned while it was in force. So changing the limits never hands out a unit.
-- That holds whatever is given back, and whenever. Units given back come off the count, but only as far as requests were granted units in that stretch.
+- Over any stretch of time, however a guest mixes requests and ordinary hypercalls, it gets no more units than the burst that it had at the start, plus what each rate earned while it was in force. So changing the limits never hands out a unit. The law is `noisy_guest_gets_at_most_what_is_earned`, and `noisy_guest_gets_at_most_the_fastest_rate` checks it in plain numbers.
+- That holds whatever is given back, and whenever. Units given back come off the count, but only as far as requests were granted units in that stretch. The same laws say so.
 
 ### A quiet guest
 These hold if its burst isn't 0 at any time in its pause.
-- A hypercall that comes at least 1/rate seconds after the vCPU's last reading is served.
-- Changing the limits doesn't restart the pause. A call is served if the rates in force since the guest's last call have earned it, as they have after 1/rate seconds at the lowest of them.
-- Its first call needs no pause, if its burst hasn't been 0 since `new`.
+- A hypercall that comes at least 1/rate seconds after the vCPU's last reading is served. The law is `quiet_guest_is_served_after_a_pause`.
+- Changing the limits doesn't restart the pause. A call is served if the rates in force since the guest's last call have earned it, as they have after 1/rate seconds at the lowest of them. The laws are `quiet_guest_is_served_across_changes` and `quiet_guest_is_served_at_the_slowest_rate`.
+- Its first call needs no pause, if its burst hasn't been 0 since `new`. The law is `quiet_guest_is_served_its_first_call`.
 
 ### A busy guest
 While its limits aren't changed, it's served every whole call that its rate earns from its first call to its last, if either of these holds:
-- Its burst is at least 2, and its calls are never more than 1/rate seconds apart.
-- It calls until it's throttled, each time at a single reading, and always comes back before its rate has earned more than its burst less 1. Then it also gets all the calls that it had in credit.
+- Its burst is at least 2, and its calls are never more than 1/rate seconds apart. The law is `busy_guest_gets_at_least_when_steady`.
+- It calls until it's throttled, each time at a single reading, and always comes back before its rate has earned more than its burst less 1. Then it also gets all the calls that it had in credit. The law is `busy_guest_gets_at_least_when_greedy`.
 
 ### A parked guest
 A guest is *parked* when the hypervisor stops it until the reading that its request was told to wait for. While its limits aren't changed and its burst is [as advised](#how-large-to-make-the-burst), it loses none of its rate. It keeps the units that `available_calls` showed before its first request, and every whole unit earned from that request to the bucket's last reading. Each was either granted and not given back, or is still in the bucket.
 
 That holds in either of these cases. *On time* means less than a step of the clock plus the timer's lateness after the reading that it was last told to wait for.
-- It repeats one request until it must wait, each time at a single reading, and gives nothing back. It comes back on time, and not early. Then what's still in its bucket is less than its least.
-- Its requests differ, or its work takes time, or stops early and the rest is given back before the next request. Each request and each giving back is on time, allowing an extra 1/rate seconds for each unit used since the wait. The extra time is rounded down to whole ticks. Before its first wait, it has only the extra time, counted from its first request.
+- It repeats one request until it must wait, each time at a single reading, and gives nothing back. It comes back on time, and not early. Then what's still in its bucket is less than its least. The law is `parked_guest_gets_at_least_when_repeating`.
+- Its requests differ, or its work takes time, or stops early and the rest is given back before the next request. Each request and each giving back is on time, allowing an extra 1/rate seconds for each unit used since the wait. The extra time is rounded down to whole ticks. Before its first wait, it has only the extra time, counted from its first request. The law is `parked_guest_gets_at_least_when_working`.
 
 ### In true time
-A *step* is how far the clock's reading moves at a time, which can be many ticks. These hold on a clock whose readings lag by up to a step, while the limits aren't changed.
-- Over any stretch of time, a noisy guest gets no more units than its burst, plus what its rate earns in that time and one step of the clock. Units are counted as they are for a noisy guest above.
-- A guest that starts with a full bucket, and leaves 1/rate seconds between calls, is never throttled if its burst is at least 1 more than a step earns.
-- A guest that calls at least every 1/rate seconds is served every whole call that its rate earns, from its first call until a step before its last, if its burst is at least 2 more than a step earns.
+These hold on a clock whose readings lag by up to a step, while the limits aren't changed.
+- Over any stretch of time, a noisy guest gets no more units than its burst, plus what its rate earns in that time and one step of the clock. Units are counted as they are for a noisy guest above. The law is `noisy_guest_gets_at_most_in_true_time`.
+- A guest that starts with a full bucket, and leaves 1/rate seconds between calls, is never throttled if its burst is at least 1 more than a step earns. The law is `quiet_guest_is_served_in_true_time`.
+- A guest that calls at least every 1/rate seconds is served every whole call that its rate earns, from its first call until a step before its last, if its burst is at least 2 more than a step earns. The law is `busy_guest_gets_at_least_in_true_time`.
 
 ### A cleared bucket
-A *cleared* bucket is one whose fields are all 0, so `new` didn't make it. It never serves a call, never grants a request or has it wait, never panics, and has 0 calls available, whatever limits it's given later. Nothing comes back to it.
+A *cleared* bucket is one whose fields are all 0, so `new` didn't make it. It never serves a call, never grants a request or has it wait, never panics, and has 0 calls available, whatever limits it's given later. Nothing comes back to it. See `is_cleared`, and the claims that name it.
 
 ### Where the proofs stop
 - The proofs are about the Stet source, and not the machine code or the generated C interface.
@@ -141,7 +143,7 @@ A *cleared* bucket is one whose fields are all 0, so `new` didn't make it. It ne
 
 test/release.sh runs this page's commands, and then the checks in test/release/:
 - This page's C examples pass their tests. In 20,000 random runs of them, with any limits and with early readings, no batch fails or is left with nothing to resume it, and a change of limits or a giving back says that it's done exactly when it is.
-- The released header lists no claim as unproved.
+- The released header lists no claim as unproved, and this page names every law and no other.
 - The trimmed header leaves a hypervisor's names alone, in freestanding and hosted builds, with and without `-DNDEBUG`.
 - On x86-64, a hypervisor that has its own `assert` and no C library runs, and so do the examples when they're built without SSE. The library's machine code names no vector or x87 register, and REFERENCE.md gives the header's stack sizes and its warning.
 

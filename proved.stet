@@ -1,6 +1,6 @@
 // What no guest should ever suffer or get away with, stated in calls and ticks and not in the
 // bucket's own arithmetic. Each law is a function that calls the real methods, and is only there to
-// be proved.
+// be proved. README.md names the law beside each promise.
 //
 // A law that requires `ticks_per_second > 0` is about a bucket that `new` made.
 //
