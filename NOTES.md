@@ -16,7 +16,7 @@
     - No more comes back than requests were granted, less what has come back already. The excess is ignored, and isn't an error.
     - The answer is the rise in whole units available.
 11. A hypervisor that follows README.md keeps its own checks and names, in every build.
-12. In README.md's example, no limits and no reading make a batch that has entries left fail, leave it with nothing to resume it, or lose a change of limits or a giving back.
+12. In README.md's example, nothing is lost, whatever the limits and the readings. A batch that has entries left never fails, and always has something to resume it.
     - An early reading is refused and reported. The caller of a change of limits or a giving back is told that it wasn't done, and a batch asks again without waiting for a change of limits.
     - A small burst only slows a batch. One that can't be granted under today's limits is parked with no timer, until a change of limits or a new bucket wakes it.
 
